@@ -1,0 +1,192 @@
+// The river in motion, and the account of where every patch has gone.
+import ./board {
+  Board, Cell, Color, Column, Lane, Row, Speed, Spot, lane_count, length, speeds, worth,
+}
+import ./capture { Marks }
+import ./driftwood { Driftwood }
+
+// One color's account. `points` is what its scored patches were worth.
+pub data Tally { placed: Int = 0, scored: Int = 0, absorbed: Int = 0, points: Int = 0 }
+
+pub type River {
+  pub readonly cells: Board,
+  pub readonly black: Tally,
+  pub readonly brown: Tally,
+  driftwood: Driftwood,
+  shifts: Int,
+} where shifts >= 0
+  // Every patch placed is scored, absorbed or still in the river, and is counted only once.
+  claim @black.placed == @black.scored + @black.absorbed + patch_count(@cells, :black)
+  claim @brown.placed == @brown.scored + @brown.absorbed + patch_count(@cells, :brown)
+
+// What a shift did: where the lanes came to rest, and which of those patches were then absorbed.
+pub data Shift { cells: Board, absorbed: Marks }
+
+pub fn River.new(number: Int) -> River {
+  claim result.black == Tally {} and result.brown == Tally {}
+
+  driftwood = Driftwood(number)
+  var cells: Board = [[:water; length]; lane_count]
+  for lane in 0..lane_count {
+    for column in 0..length {
+      cells[lane][column] = driftwood.cell(lane, length - 1 - column)
+    }
+  }
+
+  River { cells, black: Tally {}, brown: Tally {}, driftwood, shifts: 0 }
+}
+
+pub fn River.tally(self, color: Color) -> Tally {
+  if color == :black { @black } else { @brown }
+}
+
+pub fn River.afloat(self, color: Color) -> Int {
+  claim result == patch_count(@cells, color)
+
+  tally = @tally(color)
+  tally.placed - tally.scored - tally.absorbed
+}
+
+pub fn River.is_clear(self) -> Bool { @afloat(:black) == 0 and @afloat(:brown) == 0 }
+
+pub fn River.place(edit self, color: Color, spot: Spot) {
+  require @cells[spot.lane][spot.column] == :water
+
+  @cells[spot.lane][spot.column] = :patch(color)
+  edit tally = if color == :black { @black } else { @brown }
+  tally.placed += 1
+}
+
+// Slides every lane, scores what passes the mouth, and absorbs the groups that are then cut off.
+pub fn River.shift(edit self) -> Shift {
+  // Each lane moves exactly its posted distance, and no patch comes in from upstream.
+  claim every lane in 0..lane_count {
+    has_slid(result.cells[lane], (old @cells)[lane], speeds[lane])
+  }
+
+  // Both colors are judged on that one board, and just the patches that are cut off turn to water.
+  claim every lane in 0..lane_count {
+    every column in 0..length {
+      result.absorbed[lane][column] == capture.is_cut_off(result.cells, lane, column)
+        and @cells[lane][column]
+          == if result.absorbed[lane][column] { :water } else { result.cells[lane][column] }
+    }
+  }
+
+  // Just the patches that pass the mouth score, each for its lane's worth.
+  claim has_scored(@black, old @black, old @cells, :black, lane_count)
+  claim has_scored(@brown, old @brown, old @cells, :brown, lane_count)
+
+  @shifts += 1
+  for lane in 0..lane_count {
+    invariant has_scored(@black, old @black, old @cells, :black, lane)
+    invariant has_scored(@brown, old @brown, old @cells, :brown, lane)
+    invariant every later in lane..lane_count { @cells[later] == (old @cells)[later] }
+    invariant every done in 0..lane { has_slid(@cells[done], (old @cells)[done], speeds[done]) }
+
+    @slide_lane(lane)
+  }
+
+  slid = @cells
+  absorbed = capture.find_cut_off(slid)
+  @absorb(absorbed)
+  Shift { cells: slid, absorbed }
+}
+
+fn River.slide_lane(edit self, lane: Lane) {
+  speed = speeds[lane]
+  row = @cells[lane]
+  @black.score(row[length - speed..].count(cell => cell == :patch(:black)), worth(:black, lane))
+  @brown.score(row[length - speed..].count(cell => cell == :patch(:brown)), worth(:brown, lane))
+  farthest = @shifts * speed + length - 1
+  moved = board.slide(row, speed, column => @driftwood.cell(lane, farthest - column))
+  proof sliding_keeps_patches(row, moved, speed, :black)
+  proof sliding_keeps_patches(row, moved, speed, :brown)
+  @cells[lane] = moved
+}
+
+fn Tally.score(edit self, patches: Int, points_each: Int) {
+  @scored += patches
+  @points += patches * points_each
+}
+
+fn River.absorb(edit self, marks: Marks) {
+  for lane in 0..lane_count {
+    invariant every later in lane..lane_count { @cells[later] == (old @cells)[later] }
+    invariant every done in 0..lane {
+      is_cleared(@cells[done], (old @cells)[done], marks[done], length)
+    }
+
+    for column in 0..length {
+      invariant every later in lane + 1..lane_count { @cells[later] == (old @cells)[later] }
+      invariant every done in 0..lane {
+        is_cleared(@cells[done], (old @cells)[done], marks[done], length)
+      }
+
+      invariant is_cleared(@cells[lane], (old @cells)[lane], marks[lane], column)
+
+      if marks[lane][column] and @cells[lane][column] is :patch(color) {
+        @cells[lane][column] = :water
+        edit tally = if color == :black { @black } else { @brown }
+        tally.absorbed += 1
+      }
+    }
+  }
+}
+
+pub spec fn patch_count(cells: Board, color: Color) -> Int {
+  cells.sum(row => row.count(cell => cell == :patch(color)))
+}
+
+pub spec fn has_slid(after: Row, before: Row, speed: Speed) -> Bool {
+  (every column in speed..length { after[column] == before[column - speed] })
+    and every column in 0..speed { after[column] is :water | :log }
+}
+
+// Whether a tally has gained just what a shift carries out of the first `lanes` lanes.
+pub spec fn has_scored(
+  after: Tally,
+  before: Tally,
+  cells: Board,
+  color: Color,
+  lanes: Int,
+) -> Bool {
+  require lanes <= lane_count
+
+  after.placed == before.placed
+    and after.scored
+      == before.scored + range_list(0, lanes).sum(lane => leaving(cells, color, lane))
+    and after.points
+      == before.points
+        + range_list(0, lanes).sum(lane => leaving(cells, color, lane) * worth(color, lane))
+}
+
+// How many of a color's patches the next shift carries out of this lane.
+pub spec fn leaving(cells: Board, color: Color, lane: Lane) -> Int {
+  cells[lane][length - speeds[lane]..].count(cell => cell == :patch(color))
+}
+
+// Whether the marked patches in the first `columns` columns, and nothing else, have turned to
+// water.
+spec fn is_cleared(after: Row, before: Row, marks: [Bool; length], columns: Int) -> Bool {
+  every column in 0..length {
+    after[column]
+      == if column < columns and marks[column] and before[column] is :patch(_) {
+        :water
+      } else {
+        before[column]
+      }
+  }
+}
+
+proof fn sliding_keeps_patches(row: Row, moved: Row, speed: Speed, color: Color) {
+  require has_slid(moved, row, speed)
+  claim row.count(cell => cell == :patch(color))
+    == moved.count(cell => cell == :patch(color))
+      + row[length - speed..].count(cell => cell == :patch(color))
+
+  prove moved[speed..] == row[..length - speed]
+
+  count_join(moved[..speed], moved[speed..], cell => cell == :patch(color))
+  count_join(row[..length - speed], row[length - speed..], cell => cell == :patch(color))
+}
