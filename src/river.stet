@@ -13,7 +13,7 @@ pub type River {
   pub readonly black: Tally,
   pub readonly brown: Tally,
   driftwood: Driftwood,
-  shifts: Int,
+  pub readonly shifts: Int,
 } where shifts >= 0
   // Every patch placed is scored, absorbed or still in the river, and is counted only once.
   claim @black.placed == @black.scored + @black.absorbed + patch_count(@cells, :black)
@@ -24,6 +24,7 @@ pub data Shift { cells: Board, absorbed: Marks }
 
 pub fn River.new(number: Int) -> River {
   claim result.black == Tally {} and result.brown == Tally {}
+  claim every row in result.cells { has_room(row) }
 
   driftwood = Driftwood(number)
   var cells: Board = [[:water; length]; lane_count]
@@ -77,12 +78,17 @@ pub fn River.shift(edit self) -> Shift {
   claim has_scored(@black, old @black, old @cells, :black, lane_count)
   claim has_scored(@brown, old @brown, old @cells, :brown, lane_count)
 
+  claim @shifts == old @shifts + 1
+  claim every lane in 0..lane_count { speeds[lane] == 1 or has_room(@cells[lane]) }
+
   @shifts += 1
   for lane in 0..lane_count {
     invariant has_scored(@black, old @black, old @cells, :black, lane)
     invariant has_scored(@brown, old @brown, old @cells, :brown, lane)
     invariant every later in lane..lane_count { @cells[later] == (old @cells)[later] }
     invariant every done in 0..lane { has_slid(@cells[done], (old @cells)[done], speeds[done]) }
+
+    invariant every done in 0..lane { speeds[done] == 1 or has_room(@cells[done]) }
 
     @slide_lane(lane)
   }
@@ -137,6 +143,9 @@ fn River.absorb(edit self, marks: Marks) {
 pub spec fn patch_count(cells: Board, color: Color) -> Int {
   cells.sum(row => row.count(cell => cell == :patch(color)))
 }
+
+// Whether one of a lane's first two cells is open water.
+pub spec fn has_room(row: Row) -> Bool { row[0] == :water or row[1] == :water }
 
 pub spec fn has_slid(after: Row, before: Row, speed: Speed) -> Bool {
   (every column in speed..length { after[column] == before[column - speed] })

@@ -1,0 +1,104 @@
+// Whose turn it is, where they may play, and how the game ends.
+import ./board { Color, Spot, lane_count, length, speeds }
+import ./river { River, Shift, has_room }
+
+pub const round_count = 16
+pub const turn_count = 2 * round_count
+
+// Patches are added in this many columns at the upstream end, so each has to survive a journey.
+pub const headwaters = 5
+
+pub type Turn = Int where 0 <= it <= turn_count
+pub type Refusal = no_turns_left | too_far_downstream | occupied
+
+// `turns` counts the turns that have been taken.
+pub type Game { pub readonly river: River, pub readonly turns: Turn }
+  // Each player adds exactly one patch a round.
+  claim @river.black.placed + @river.brown.placed == @turns
+  claim @river.black.placed == @turns / 2 + Int(@turns % 4 == 1)
+  // There's room for the round's remaining patches, since lanes 1 and 3 bring in fresh water.
+  claim @turns == turn_count
+    or Int(has_room(@river.cells[1])) + Int(has_room(@river.cells[3])) >= 2 - @turns % 2
+
+pub fn Game.new(river_number: Int) -> Game { Game { river: River(river_number), turns: 0 } }
+
+// The round that the next turn belongs to, counting from 1.
+pub fn Game.round(self) -> Int { @turns / 2 + 1 }
+
+// Playing last before a shift is an advantage, so the lead alternates: Black, Brown, Brown, Black.
+pub fn Game.to_move(self) -> Color? {
+  if @turns == turn_count { return none }
+  if @turns % 4 is 0 | 3 { :black } else { :brown }
+}
+
+pub fn Game.refusal(self, spot: Spot) -> Refusal? {
+  claim (result is none) == @allows(spot)
+
+  if @turns == turn_count { return :no_turns_left }
+  if spot.column >= headwaters { return :too_far_downstream }
+  if @river.cells[spot.lane][spot.column] != :water { return :occupied }
+  none
+}
+
+pub fn Game.moves(self) -> List<Spot> {
+  claim every spot: Spot { result.has(spot) == @allows(spot) }
+  claim result.is_empty() == (@turns == turn_count)
+
+  var spots = List<Spot>()
+  for lane in 0..lane_count {
+    for column in 0..headwaters {
+      spot = Spot { lane, column }
+      if @refusal(spot) is none { spots.push(spot) }
+    }
+  }
+
+  spots
+}
+
+// Adds a patch for the player whose turn it is. Returns the shift, if that ends the round.
+pub fn Game.play(edit self, spot: Spot) -> Shift? {
+  claim succeeds == (old self).allows(spot)
+  claim if fails { identical(self, old self) }
+
+  // The patch has the player's color, and starts where they put it.
+  claim if succeeds and (old self).to_move() is some(color) {
+    match result {
+      some(shift) => shift.cells[spot.lane][spot.column + speeds[spot.lane]] == :patch(color)
+      none => @river.cells[spot.lane][spot.column] == :patch(color)
+    }
+  }
+
+  // The river shifts once after each round's second patch, and at no other turn.
+  claim if succeeds {
+    @turns == old @turns + 1 and (result is not none) == (@turns % 2 == 0)
+  }
+
+  claim @river.shifts == old @river.shifts + Int(succeeds and @turns % 2 == 0)
+
+  if @refusal(spot) is some(reason) { fail reason }
+  mover = @to_move() else panic("a move was allowed with no turns left")
+  @river.place(mover, spot)
+  @turns += 1
+  if @turns % 2 == 0 { @river.shift() } else { none }
+}
+
+// After the last round, the river runs on until it's clear. Returns the next of those shifts.
+pub fn Game.run_on(edit self) -> Shift? {
+  require @turns == turn_count
+  claim @turns == old @turns
+  claim (result is none) == (old @river).is_clear()
+
+  if @river.is_clear() { none } else { @river.shift() }
+}
+
+// The color with more points so far, or none if they're level.
+pub fn Game.leader(self) -> Color? {
+  lead = @river.black.points - @river.brown.points
+  if lead > 0 { :black } else if lead < 0 { :brown } else { none }
+}
+
+pub spec fn Game.allows(self, spot: Spot) -> Bool {
+  @turns < turn_count
+    and spot.column < headwaters
+    and @river.cells[spot.lane][spot.column] == :water
+}

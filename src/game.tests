@@ -1,0 +1,48 @@
+test "the lead alternates, and the river shifts after every second patch" {
+  var game = Game(1)
+  for color in [Color.black, :brown, :brown, :black, :black, :brown] {
+    expect game.to_move() == color
+    spot = game.moves()[0]
+    shift = game.play(spot)
+    expect (shift is not none) == (game.turns % 2 == 0)
+    column = spot.column + if shift is none { 0 } else { board.speeds[spot.lane] }
+    cells = shift?.cells else game.river.cells  // The shift may have absorbed the new patch.
+    expect cells[spot.lane][column] == :patch(color)
+  }
+
+  expect game.round() == 4
+}
+
+test "a patch needs open water in the headwaters" {
+  var game = Game(1)
+  spot = game.moves()[0]
+  _ = game.play(spot)
+  log_column = game.river.cells[2].find(:log) else panic("every lane has logs")
+  expect game.play(spot) fails :occupied
+  expect game.play(Spot { lane: 2, column: log_column }) fails :occupied
+  expect game.play(Spot { lane: 2, column: 5 }) fails :too_far_downstream
+  expect game.turns == 1
+}
+
+test "any game ends with a clear river, and every patch accounted for" (
+  number: Int,
+  picks: [u8; 32],
+) {
+  var game = Game(number)
+  for pick in picks {
+    moves = game.moves()
+    _ = game.play(moves[Int(pick) % moves.size])
+  }
+
+  expect game.to_move() is none and game.moves() == []
+  expect game.play(Spot { lane: 0, column: 0 }) fails :no_turns_left
+
+  var extra_shifts = 0
+  while game.run_on() is not none { extra_shifts += 1 }
+  expect extra_shifts < length
+  black = game.river.black
+  brown = game.river.brown
+  expect black.scored + black.absorbed == 16 and brown.scored + brown.absorbed == 16
+  expect (game.leader() == :black) == (black.points > brown.points)
+  expect (game.leader() == :brown) == (brown.points > black.points)
+}
