@@ -21,6 +21,12 @@ pub type Row = [Cell; length]
 pub type Board = [Row; lane_count]
 pub data Spot { lane: Lane, column: Column }
 
+// The letters by which players know the lanes.
+pub const lane_names = "abcde"
+
+// Such as "c4". Players count the columns from 1.
+pub fn Spot.name(self) -> Text { "{Char(lane_names[@lane])}{@column + 1}" }
+
 // Moves a lane's cells downstream, and fills the gap behind them with `incoming(column)`.
 pub fn slide(row: Row, speed: Speed, incoming: fn(Column) -> Cell) -> Row {
   claim every column in speed..length { result[column] == row[column - speed] }

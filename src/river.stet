@@ -19,8 +19,9 @@ pub type River {
   claim @black.placed == @black.scored + @black.absorbed + patch_count(@cells, :black)
   claim @brown.placed == @brown.scored + @brown.absorbed + patch_count(@cells, :brown)
 
-// What a shift did: where the lanes came to rest, and which of those patches were then absorbed.
-pub data Shift { cells: Board, absorbed: Marks }
+// What a shift did: where the lanes came to rest, which of those patches were then absorbed, and
+// how many points went out by the mouth.
+pub data Shift { cells: Board, absorbed: Marks, black_points: Int, brown_points: Int }
 
 pub fn River.new(number: Int) -> River {
   claim result.black == Tally {} and result.brown == Tally {}
@@ -77,10 +78,15 @@ pub fn River.shift(edit self) -> Shift {
   // Just the patches that pass the mouth score, each for its lane's worth.
   claim has_scored(@black, old @black, old @cells, :black, lane_count)
   claim has_scored(@brown, old @brown, old @cells, :brown, lane_count)
+  claim result.black_points == @black.points - old @black.points
+  claim result.brown_points == @brown.points - old @brown.points
 
   claim @shifts == old @shifts + 1
+
+  // The next round has somewhere to play.
   claim every lane in 0..lane_count { speeds[lane] == 1 or has_room(@cells[lane]) }
 
+  (black_before, brown_before) = (@black.points, @brown.points)
   @shifts += 1
   for lane in 0..lane_count {
     invariant has_scored(@black, old @black, old @cells, :black, lane)
@@ -96,7 +102,12 @@ pub fn River.shift(edit self) -> Shift {
   slid = @cells
   absorbed = capture.find_cut_off(slid)
   @absorb(absorbed)
-  Shift { cells: slid, absorbed }
+  Shift {
+    cells: slid,
+    absorbed,
+    black_points: @black.points - black_before,
+    brown_points: @brown.points - brown_before,
+  }
 }
 
 fn River.slide_lane(edit self, lane: Lane) {

@@ -20,7 +20,8 @@ test "what passes the mouth scores its lane's worth" {
     ..........
     .........X
     """)
-  _ = river.shift()
+  shift = river.shift()
+  expect (shift.black_points, shift.brown_points) == (12, 8)
   expect river.black == Tally { placed: 6, scored: 4, points: 2 + 2 + 3 + 5 }
   expect river.brown == Tally { placed: 3, scored: 2, points: 5 + 3 }
   expect river.afloat(:black) == 2 and river.afloat(:brown) == 1
