@@ -1,7 +1,7 @@
 // Turns the river into plain text. Its pictures fit in 80 columns.
 import ./board { Board, Cell, Color, Column, Spot, lane_count, lane_names, length, speeds, worth }
 import ./capture { Marks }
-import ./game { Game, headwaters }
+import ./game { Game, Refusal, headwaters }
 import ./river { River, Shift }
 
 const panel_width = 24
@@ -130,4 +130,14 @@ pub fn outcome(finished: Game) -> Text {
     some(winner) => "{winner.title} wins, {max(black, brown)} to {min(black, brown)}."
     none => "It's a draw, {black} to {brown}."
   }
+}
+
+pub fn turn_order(now: Game) -> Str {
+  if now.turns % 2 == 0 { "with one reply before the shift" } else { "and then the river shifts" }
+}
+
+pub table explanation(refusal: Refusal) -> Str {
+  :no_turns_left      => "All the rounds have been played."
+  :too_far_downstream => "That's too far downstream. Patches are added in columns 1 to 5."
+  :occupied           => "That cell is taken. Choose open water, shown as a period."
 }

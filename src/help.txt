@@ -1,0 +1,20 @@
+RULES
+Each round, Black (X) and Brown (O) both add a patch, and then every lane slides
+to the right by its posted distance. The lead alternates from round to round.
+
+- Add a patch on any open water in columns 1 to 5, shown as a period.
+  Downstream, open water is shown as ~. Logs (=) drift along and are nobody's.
+- A patch that passes the mouth, after column 10, scores 1 point in the lane at
+  its own bank, and up to 5 in the lane at the far bank.
+- Patches of one color that touch, not diagonally, are a group. After a shift, a
+  group that touches neither open water nor its own bank is absorbed, and scores
+  nothing. The sea past column 10 is open water.
+- Both colors are judged at once, so two groups can absorb each other. A small
+  x or o is a patch that the shift absorbs.
+- After 16 rounds, the river runs until it's clear. The higher score wins.
+
+COMMANDS
+c3             add a patch in lane c, column 3
+board          show the river again
+help           show this
+quit           leave the game

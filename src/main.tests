@@ -1,0 +1,62 @@
+// These tests run the real main on a simulated machine.
+import server/scenarios { run_command }
+import ./game { Game }
+import ./view
+
+// Runs the program to its end, and returns what it printed.
+fn transcript(arguments: Str, input: Str) -> Text {
+  var printed = ""
+  scenarios.run(main, autostart: false, () => {
+    result = run_command(arguments, input: input)
+    expect result.exit_code == 0 and result.stderr == ""
+    printed = result.stdout
+  })
+
+  printed
+}
+
+const two_people = "--river 1"
+
+test "two people can play a whole game" with scenarios {
+  var expected = Game(1), input = ""
+  while expected.moves().last() is some(spot) {
+    input += "{spot.name()}\n"
+    _ = expected.play(spot)
+  }
+
+  while expected.run_on() is not none {}
+  printed = transcript(two_people, input)
+  expect printed.count(" plays ") == 32
+  expect printed.ends_with("{view.accounts(expected.river)}\n{view.outcome(expected)}\n")
+}
+
+test "a capture is announced and drawn" with scenarios {
+  printed = transcript(two_people, "b1\na2\n")
+  expect printed.contains("Brown plays a2.\nThe river shifts. Brown loses a3.\n")
+  expect printed.contains("After the shift") and printed.contains("a >    . = o = . ~ = ~ ~ =\n")
+}
+
+test "a refused move is explained, and costs no turn" with scenarios {
+  printed = transcript(two_people, "a1\na7\nz9\nc3\n")
+  prompt = "Black (X) to play, with one reply before the shift."
+  expect printed.contains("""
+    {prompt}
+    That cell is taken. Choose open water, shown as a period.
+    {prompt}
+    That's too far downstream. Patches are added in columns 1 to 5.
+    {prompt}
+    Type a cell, such as c3, or help for the rules and commands.
+    {prompt}
+    Black plays c3.
+    """)
+}
+
+test "quitting and the end of input both leave the game" with scenarios {
+  printed = transcript(two_people, each("", "quit\nc3\n"))
+  expect printed.ends_with("The game is left unfinished.\n") and not printed.contains(" plays ")
+}
+
+test "help has the rules, and board shows the river again" with scenarios {
+  printed = transcript(two_people, "help\nboard\n")
+  expect printed.contains("RULES") and printed.count("Round 1 of 16") == 2
+}

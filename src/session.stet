@@ -1,0 +1,75 @@
+// One sitting at the terminal: it asks for moves, and tells the players what happens.
+import io
+import ./board { Color, Spot }
+import ./command
+import ./game { Game, Refusal, headwaters, round_count }
+import ./river { Shift }
+import ./view
+
+const help: Str = embed "help.txt"
+
+type Session { game: Game }
+
+// Plays one game, until it ends or the player leaves.
+pub fn run(river_number: Int) {
+  Console.print("Where Two Rivers Meet, on river {river_number}. Type help for the rules.")
+  var session = Session { game: Game(river_number) }, input = io.stdin()
+  while session.game.to_move() is some(color) {
+    if not session.take_human_turn(color, edit input) {
+      Console.print("The game is left unfinished.")
+      return
+    }
+  }
+
+  session.finish()
+}
+
+// Answers commands until one changes the game. Returns false if the player leaves.
+fn Session.take_human_turn(edit self, color: Color, edit input: io.Reader) -> Bool {
+  @show_position()
+  loop {
+    Console.print("{view.label(color)} to play, {view.turn_order(@game)}.")
+    line = input.read_line() else return false
+    {
+      match command.parse(line.utf8_lossy()) {
+        :place(spot) => {
+          @play(color, spot)
+          return true
+        }
+        :board => @show_position()
+        :help => Console.print(help)
+        :quit => return false
+      }
+    } catch problem {
+      Console.print(match problem {
+        command.Mistake(mistake) => mistake.message
+        Refusal(refusal) => view.explanation(refusal)
+      })
+    }
+  }
+}
+
+fn Session.show_position(self) {
+  Console.print("\nRound {@game.round()} of {round_count}")
+  Console.print(view.position(@game.river))
+  Console.print(view.accounts(@game.river))
+}
+
+fn Session.play(edit self, color: Color, spot: Spot) {
+  ending = @game.play(spot)
+  Console.print("{color.title} plays {spot.name()}.")
+  if ending is some(shift) { report(shift) }
+}
+
+fn Session.finish(edit self) {
+  Console.print("\nThat was the last round. The river runs on until it's clear.")
+  while @game.run_on() is some(shift) { report(shift) }
+  Console.print("\n{view.accounts(@game.river)}")
+  Console.print(view.outcome(@game))
+}
+
+// A capture gets a picture, since the board has no trace of it afterward.
+fn report(shift: Shift) {
+  Console.print("The river shifts.{view.events(shift)}")
+  if shift.absorbed.any(row => row.has(true)) { Console.print(view.shift_picture(shift)) }
+}
