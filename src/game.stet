@@ -75,11 +75,19 @@ pub fn Game.play(edit self, spot: Spot) -> Shift? {
 
   claim @river.shifts == old @river.shifts + Int(succeeds and @turns % 2 == 0)
 
-  if @refusal(spot) is some(reason) { fail reason }
-  mover = @to_move() else panic("a move was allowed with no turns left")
-  @river.place(mover, spot)
+  @river = @trial(spot)
   @turns += 1
   if @turns % 2 == 0 { @river.shift() } else { none }
+}
+
+// The river as it would be with the next patch on this spot, before any shift.
+pub fn Game.trial(self, spot: Spot) -> River {
+  claim succeeds == @allows(spot)
+
+  if @refusal(spot) is some(reason) { fail reason }
+  var tried = @river
+  tried.place(@to_move() else panic("a move was allowed with no turns left"), spot)
+  tried
 }
 
 // After the last round, the river runs on until it's clear. Returns the next of those shifts.

@@ -1,3 +1,9 @@
+// Turns a generated number into a legal move.
+fn Game.pick(self, number: u8) -> Spot {
+  moves = @moves()
+  moves[Int(number) % moves.size]
+}
+
 test "the lead alternates, and the river shifts after every second patch" {
   var game = Game(1)
   for color in [Color.black, :brown, :brown, :black, :black, :brown] {
@@ -29,11 +35,7 @@ test "any game ends with a clear river, and every patch accounted for" (
   picks: [u8; 32],
 ) {
   var game = Game(number)
-  for pick in picks {
-    moves = game.moves()
-    _ = game.play(moves[Int(pick) % moves.size])
-  }
-
+  for pick in picks { _ = game.play(game.pick(pick)) }
   expect game.to_move() is none and game.moves() == []
   expect game.play(Spot { lane: 0, column: 0 }) fails :no_turns_left
 
@@ -45,4 +47,16 @@ test "any game ends with a clear river, and every patch accounted for" (
   expect black.scored + black.absorbed == 16 and brown.scored + brown.absorbed == 16
   expect (game.leader() == :black) == (black.points > brown.points)
   expect (game.leader() == :brown) == (brown.points > black.points)
+}
+
+test "a preview of the last move shows how the game really ends" (number: Int, picks: [u8; 32]) {
+  var game = Game(number)
+  for pick in picks[..31] { _ = game.play(game.pick(pick)) }
+  last = game.pick(picks[31])
+  tried = game.trial(last)
+
+  var real: List<Shift> = [game.play(last) else panic("the last turn ends a round")]
+  while game.run_on() is some(shift) { real.push(shift) }
+  expect tried.preview(real.size) == real
+  expect tried.run_out() == game.river
 }

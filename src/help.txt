@@ -15,6 +15,8 @@ to the right by its posted distance. The lead alternates from round to round.
 
 COMMANDS
 c3             add a patch in lane c, column 3
+preview [N]    show the next 3 shifts, or N, if nobody adds a patch (or p)
+try c3 [N]     the same, as if you had played c3 (or t)
 board          show the river again
 help           show this
-quit           leave the game
+quit           leave the game (or q)

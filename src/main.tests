@@ -60,3 +60,17 @@ test "help has the rules, and board shows the river again" with scenarios {
   printed = transcript(two_people, "help\nboard\n")
   expect printed.contains("RULES") and printed.count("Round 1 of 16") == 2
 }
+
+test "try shows a move's future, and doesn't play it" with scenarios {
+  printed = transcript(two_people, "b1\ntry a2 4\ntry a1\npreview 1\n")
+  expect printed.contains("""
+           Shift +1                Shift +2                Shift +3
+           1 2 3 4 5 6 7 8 9 10    1 2 3 4 5 6 7 8 9 10    1 2 3 4 5 6 7 8 9 10
+           --- Black's bank ---    --- Black's bank ---    --- Black's bank ---
+    a >    . = o = . ~ = ~ ~ =     . . = . = ~ ~ = ~ ~     . . . = . = ~ ~ = ~
+    """)
+  expect printed.count("Shift +4") == 1 and printed.count("Shift +1  ") == 1
+  expect printed.count("Shift +1: Brown loses a3.") == 1
+  expect printed.count("the score would end Black 2, Brown 0.") == 2
+  expect printed.contains("That cell is taken.") and not printed.contains("Brown plays")
+}

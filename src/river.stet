@@ -110,6 +110,21 @@ pub fn River.shift(edit self) -> Shift {
   }
 }
 
+// The next shifts, as they'll be if nobody adds a patch.
+pub fn River.preview(self, count: Size) -> List<Shift> {
+  var later = self, coming = List<Shift>()
+  for _ in 0..count { coming.push(later.shift()) }
+  coming
+}
+
+// The river once it has run clear, if nobody adds a patch.
+pub fn River.run_out(take self) -> River {
+  claim result.is_clear()
+
+  while not @is_clear() { _ = @shift() }
+  self
+}
+
 fn River.slide_lane(edit self, lane: Lane) {
   speed = speeds[lane]
   row = @cells[lane]

@@ -36,6 +36,10 @@ fn Session.take_human_turn(edit self, color: Color, edit input: io.Reader) -> Bo
           @play(color, spot)
           return true
         }
+        :preview(trial, count) => {
+          start = if trial is some(spot) { @game.trial(spot) } else { @game.river }
+          Console.print(view.preview(start, count))
+        }
         :board => @show_position()
         :help => Console.print(help)
         :quit => return false

@@ -6,6 +6,7 @@ import ./river { River, Shift }
 
 const panel_width = 24
 const margin_width = 7
+const panels_across = 3
 
 // A column of text: a title, column numbers, a bank, the lanes and the other bank.
 type Panel = List<Text>
@@ -81,6 +82,21 @@ pub fn position(now: River) -> Text {
 
 pub fn shift_picture(shift: Shift) -> Text {
   side_by_side([board_panel("After the shift", shift.cells, shift.absorbed)])
+}
+
+// Pictures the coming shifts, lists what they do, and gives the score that they lead to.
+pub fn preview(now: River, count: Size) -> Text {
+  var panels = List<Panel>(), notes = ""
+  for at, shift in now.preview(count) {
+    panels.push(board_panel("Shift +{at + 1}", shift.cells, shift.absorbed))
+    happenings = events(shift)
+    if not happenings.is_empty() { notes += "Shift +{at + 1}:{happenings}\n" }
+  }
+
+  var text = ""
+  for row in panels.chunks(panels_across) { text += "\n{side_by_side(row)}\n" }
+  last = now.run_out()
+  "{text}{notes}With no more patches, the score would end Black {last.black.points}, Brown {last.brown.points}."
 }
 
 // Says who scored and who lost patches, in sentences that each begin with a space.
