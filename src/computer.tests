@@ -1,0 +1,51 @@
+// The margin that `player` can force, by trying every line of play.
+fn plain_margin(now: Game, player: Color, depth: Int) -> Int {
+  if depth == 0 or now.to_move() is none {
+    var last = now.river
+    for _ in 0..board.length { _ = last.shift() }
+    return last.tally(player).points
+      - last.tally(if player == :black { :brown } else { :black }).points
+  }
+
+  margins = now.moves().map(spot => plain_margin(after(now, spot), player, depth - 1))
+  (if now.to_move() == player { margins.max() } else { margins.min() }) else panic("no moves")
+}
+
+fn random_position(number: Int, turns: Int) -> Game {
+  var now = Game(number), rng = random.new(number)
+  for _ in 0..turns {
+    now = after(now, rng.choice(now.moves()) else panic("no moves"))
+  }
+
+  now
+}
+
+test "pruning never costs the best move" {
+  turns = each(0, 5, 10, 15, 29, 30, 31)
+  depth = each(1..=4)
+  now = random_position(turns + depth, turns)
+  player = now.to_move() else panic("the game is over")
+  chosen = after(now, choose(now, depth, 0))
+  expect plain_margin(chosen, player, depth - 1) == plain_margin(now, player, depth)
+}
+
+// Plays a game, and returns the winner.
+fn duel(number: Int, black_depth: Depth, brown_depth: Depth) -> Color? {
+  var now = Game(number)
+  while now.to_move() is some(color) {
+    now = after(now, choose(now, if color == :black { black_depth } else { brown_depth }, number))
+  }
+
+  while now.run_on() is not none {}
+  now.leader()
+}
+
+test "looking farther ahead wins most games, with either color" {
+  (weak, strong) = each((1, 2), (2, 4))
+  var wins = 0
+  for number in 1..=5 {
+    wins += Int(duel(number, strong, weak) == :black) + Int(duel(number, weak, strong) == :brown)
+  }
+
+  expect wins >= 8
+}
