@@ -15,7 +15,7 @@ fn transcript(arguments: Str, input: Str) -> Text {
   printed
 }
 
-const two_people = "--river 1"
+const two_people = "--river 1 --brown human"
 
 test "two people can play a whole game" with scenarios {
   var expected = Game(1), input = ""
@@ -73,4 +73,26 @@ test "try shows a move's future, and doesn't play it" with scenarios {
   expect printed.count("Shift +1: Brown loses a3.") == 1
   expect printed.count("the score would end Black 2, Brown 0.") == 2
   expect printed.contains("That cell is taken.") and not printed.contains("Brown plays")
+}
+
+test "the computer replies, and then leads the next round" with scenarios {
+  printed = transcript("--river 1", "c3\n")
+  expect printed.count("Black plays") == 1 and printed.count("Brown plays") == 2
+  expect printed.contains("Round 2 of 16") and printed.count("The river shifts.") == 1
+}
+
+test "the computer can play itself, and a river's number repeats the game" with scenarios {
+  arguments = "--river 7 --black easy --brown medium"
+  printed = transcript(arguments, "")
+  expect printed.count(" plays ") == 32 and printed.count("\nRound ") == 16
+  expect printed.lines().last() is some(line) and line.starts_with("Brown wins, ")
+  expect transcript(arguments, "") == printed
+}
+
+test "a wrong option is refused" with scenarios {
+  arguments = each("--black wizard", "--river x", "extra")
+  scenarios.run(main, autostart: false, () => {
+    result = run_command(arguments)
+    expect result.exit_code == 2 and result.stdout == ""
+  })
 }

@@ -2,26 +2,50 @@
 import io
 import ./board { Color, Spot }
 import ./command
+import ./computer { Depth }
 import ./game { Game, Refusal, headwaters, round_count }
 import ./river { Shift }
 import ./view
 
 const help: Str = embed "help.txt"
 
-type Session { game: Game }
+// Who plays a color. The computer's levels differ in how many turns they look ahead.
+pub table Player | depth: Depth? {
+  human          | none
+  easy           | 1
+  medium         | 2
+  hard           | 4
+  expert         | 6
+}
+
+type Session { game: Game, river_number: Int, black: Player, brown: Player }
 
 // Plays one game, until it ends or the player leaves.
-pub fn run(river_number: Int) {
+pub fn run(river_number: Int, black: Player, brown: Player) {
   Console.print("Where Two Rivers Meet, on river {river_number}. Type help for the rules.")
-  var session = Session { game: Game(river_number) }, input = io.stdin()
+  Console.print("{view.label(:black)}: {black.name}. {view.label(:brown)}: {brown.name}.")
+  var session = Session { game: Game(river_number), river_number, black, brown }, input = io.stdin()
   while session.game.to_move() is some(color) {
-    if not session.take_human_turn(color, edit input) {
+    if session.player(color).depth is some(depth) {
+      session.take_computer_turn(color, depth)
+    } else if not session.take_human_turn(color, edit input) {
       Console.print("The game is left unfinished.")
       return
     }
   }
 
   session.finish()
+}
+
+fn Session.player(self, color: Color) -> Player {
+  if color == :black { @black } else { @brown }
+}
+
+fn Session.take_computer_turn(edit self, color: Color, depth: Depth) {
+  // With nobody to prompt, show each round to whoever is watching.
+  if @black != :human and @brown != :human and @game.turns % 2 == 0 { @show_position() }
+  spot = computer.choose(@game, depth, @river_number)
+  @play(color, spot) catch _ { panic("the computer's move was refused") }
 }
 
 // Answers commands until one changes the game. Returns false if the player leaves.
