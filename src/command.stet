@@ -8,7 +8,14 @@ const usual_shifts = 3
 
 pub type ShiftCount = Int where 1 <= it <= most_shifts
 
-pub type Command = place(Spot) | preview(trial: Spot?, count: ShiftCount) | board | help | quit
+pub type Command =
+  | place(Spot)
+  | preview(trial: Spot?, count: ShiftCount)
+  | hint
+  | undo
+  | board
+  | help
+  | quit
 
 pub table Mistake | message: Str {
   unknown         | "Type a cell, such as c3, or help for the rules and commands."
@@ -20,6 +27,8 @@ pub fn parse(line: Str) -> Command {
   lowered = line.lower_ascii()
   match lowered.words().list() {
     [] | ["board"] => :board
+    ["hint"] => :hint
+    ["undo" | "u"] => :undo
     ["help" | "rules" | "?"] => :help
     ["quit" | "q"] => :quit
     ["preview" | "p"] => :preview(none, usual_shifts)

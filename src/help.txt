@@ -17,6 +17,8 @@ COMMANDS
 c3             add a patch in lane c, column 3
 preview [N]    show the next 3 shifts, or N, if nobody adds a patch (or p)
 try c3 [N]     the same, as if you had played c3 (or t)
+hint           ask the computer for a move
+undo           take back your last move, and any replies to it (or u)
 board          show the river again
 help           show this
 quit           leave the game (or q)

@@ -96,3 +96,24 @@ test "a wrong option is refused" with scenarios {
     expect result.exit_code == 2 and result.stdout == ""
   })
 }
+
+test "undo takes back a move and the replies, as if they'd never been played" with scenarios {
+  direct = transcript("--river 1", "e2\n")
+  undone = transcript("--river 1", "a1\nc3\nundo\nundo\ne2\n")
+  expect undone.count("The move is taken back.") == 1
+  expect undone.count("There's no move to take back.") == 1
+  expect undone.cut_text("Black plays e2.").1 == direct.cut_text("Black plays e2.").1
+  expect direct.contains("Black plays e2.")
+}
+
+test "between two people, undo returns the turn to whoever moved last" with scenarios {
+  printed = transcript(two_people, "b1\na2\nundo\nundo\nb1\n")
+  expect printed.count("Round 1 of 16") == 5 and printed.count("Black plays b1.") == 2
+}
+
+test "a hint is the hard level's move, and isn't played" with scenarios {
+  printed = transcript("--river 1", "hint\n")
+  expect not printed.contains(" plays ")
+  cell = printed.cut_text("\nTry ").1 else panic("no hint")
+  expect transcript("--river 1 --black hard --brown human", "").contains("Black plays {cell[..3]}")
+}

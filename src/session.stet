@@ -18,7 +18,15 @@ pub table Player | depth: Depth? {
   expert         | 6
 }
 
-type Session { game: Game, river_number: Int, black: Player, brown: Player }
+const hint_depth = 4
+
+type Session {
+  game: Game,
+  river_number: Int,
+  black: Player,
+  brown: Player,
+  past: List<Game> = [],  // The game as it was before each move that a person made.
+}
 
 // Plays one game, until it ends or the player leaves.
 pub fn run(river_number: Int, black: Player, brown: Player) {
@@ -57,13 +65,17 @@ fn Session.take_human_turn(edit self, color: Color, edit input: io.Reader) -> Bo
     {
       match command.parse(line.utf8_lossy()) {
         :place(spot) => {
+          before = @game
           @play(color, spot)
+          @past.push(before)
           return true
         }
         :preview(trial, count) => {
           start = if trial is some(spot) { @game.trial(spot) } else { @game.river }
           Console.print(view.preview(start, count))
         }
+        :hint => Console.print("Try {computer.choose(@game, hint_depth, @river_number).name()}.")
+        :undo => if @undo() { return true }
         :board => @show_position()
         :help => Console.print(help)
         :quit => return false
@@ -87,6 +99,17 @@ fn Session.play(edit self, color: Color, spot: Spot) {
   ending = @game.play(spot)
   Console.print("{color.title} plays {spot.name()}.")
   if ending is some(shift) { report(shift) }
+}
+
+fn Session.undo(edit self) -> Bool {
+  earlier = @past.pop() else {
+    Console.print("There's no move to take back.")
+    return false
+  }
+
+  @game = earlier
+  Console.print("The move is taken back.")
+  true
 }
 
 fn Session.finish(edit self) {
