@@ -9,11 +9,29 @@ pub fn find_cut_off(cells: Board) -> Marks {
     every column in 0..length { result[lane][column] == is_cut_off(cells, lane, column) }
   }
 
+  // Nobody loses a patch that lies along their own bank, or one with open water just behind it.
+  claim every column in 0..length {
+    not (result[0][column] and cells[0][column] == :patch(:black))
+      and not (result[4][column] and cells[4][column] == :patch(:brown))
+  }
+
+  claim every lane in 0..lane_count {
+    every column in 1..length {
+      not (result[lane][column] and cells[lane][column - 1] == :water)
+    }
+  }
+
   // Start with the patches that aren't safe by themselves, and let safety spread along each group.
   var stranded = mark((lane, column) => is_hemmed_in(cells, lane, column))
   spec var steps = 0
   loop {
     invariant steps >= 0 and marks_beyond(stranded, cells, steps)
+
+    invariant every lane in 0..lane_count {
+      every column in 0..length {
+        if stranded[lane][column] { is_hemmed_in(cells, lane, column) }
+      }
+    }
 
     rest = mark((lane, column) => {
       stranded[lane][column] and not has_safe_friend(cells, stranded, lane, column)

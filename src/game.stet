@@ -1,6 +1,6 @@
 // Whose turn it is, where they may play, and how the game ends.
 import ./board { Color, Spot, lane_count, length, speeds }
-import ./river { River, Shift, has_room }
+import ./river { River, Shift, Tally, has_room }
 
 pub const round_count = 16
 pub const turn_count = 2 * round_count
@@ -68,6 +68,14 @@ pub fn Game.play(edit self, spot: Spot) -> Shift? {
     }
   }
 
+  // Nothing else happens to the river: the patch is added, and then any shift follows.
+  claim if succeeds {
+    match result {
+      some(shift) => (old self).trial(spot).shifted() == (@river, shift)
+      none => (old self).trial(spot) == @river
+    }
+  }
+
   // The river shifts once after each round's second patch, and at no other turn.
   claim if succeeds {
     @turns == old @turns + 1 and (result is not none) == (@turns % 2 == 0)
@@ -83,6 +91,27 @@ pub fn Game.play(edit self, spot: Spot) -> Shift? {
 // The river as it would be with the next patch on this spot, before any shift.
 pub fn Game.trial(self, spot: Spot) -> River {
   claim succeeds == @allows(spot)
+  claim if succeeds and @to_move() is some(color) {
+    every lane in 0..lane_count {
+      every column in 0..length {
+        result.cells[lane][column]
+          == if lane == spot.lane and column == spot.column {
+            :patch(color)
+          } else {
+            @river.cells[lane][column]
+          }
+      }
+    }
+  }
+
+  claim if succeeds {
+    every color: Color {
+      result.tally(color) == Tally {
+        ..@river.tally(color),
+        placed: @river.tally(color).placed + Int(@to_move() == color),
+      }
+    }
+  }
 
   if @refusal(spot) is some(reason) { fail reason }
   var tried = @river

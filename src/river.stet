@@ -81,6 +81,7 @@ pub fn River.shift(edit self) -> Shift {
   claim result.black_points == @black.points - old @black.points
   claim result.brown_points == @brown.points - old @brown.points
 
+  claim @black.placed == old @black.placed and @brown.placed == old @brown.placed
   claim @shifts == old @shifts + 1
 
   // The next round has somewhere to play.
@@ -96,6 +97,10 @@ pub fn River.shift(edit self) -> Shift {
 
     invariant every done in 0..lane { speeds[done] == 1 or has_room(@cells[done]) }
 
+    prove every color: Color {
+      leaving(@cells, color, lane) == leaving(old @cells, color, lane)
+    }
+
     @slide_lane(lane)
   }
 
@@ -108,6 +113,12 @@ pub fn River.shift(edit self) -> Shift {
     black_points: @black.points - black_before,
     brown_points: @brown.points - brown_before,
   }
+}
+
+// The river after its next shift, and what that shift did.
+pub fn River.shifted(take self) -> (River, Shift) {
+  shift = @shift()
+  (self, shift)
 }
 
 // The next shifts, as they'll be if nobody adds a patch.
@@ -126,6 +137,12 @@ pub fn River.run_out(take self) -> River {
 }
 
 fn River.slide_lane(edit self, lane: Lane) {
+  claim every color: Color {
+    @tally(color).scored == (old self).tally(color).scored + leaving(old @cells, color, lane)
+      and @tally(color).points
+        == (old self).tally(color).points + leaving(old @cells, color, lane) * worth(color, lane)
+  }
+
   speed = speeds[lane]
   row = @cells[lane]
   @black.score(row[length - speed..].count(cell => cell == :patch(:black)), worth(:black, lane))

@@ -71,8 +71,7 @@ fn side_by_side(panels: [Panel]) -> Text {
 
 // The river as it stands, beside what the next shift would make of it.
 pub fn position(now: River) -> Text {
-  var later = now
-  next = later.shift()
+  (_, next) = now.shifted()
   side_by_side([
     board_panel("Now", now.cells, [[false; length]; lane_count]),
     board_panel("After the next shift", next.cells, next.absorbed),
