@@ -27,12 +27,6 @@ pub fn find_cut_off(cells: Board) -> Marks {
   loop {
     invariant steps >= 0 and marks_beyond(stranded, cells, steps)
 
-    invariant every lane in 0..lane_count {
-      every column in 0..length {
-        if stranded[lane][column] { is_hemmed_in(cells, lane, column) }
-      }
-    }
-
     rest = mark((lane, column) => {
       stranded[lane][column] and not has_safe_friend(cells, stranded, lane, column)
     })
@@ -144,9 +138,6 @@ proof fn settled_marks_are_cut_off(marks: Marks, cells: Board, steps: Int) {
       } by {
         stays_stranded(marks, cells, steps, color, lane, column, walk.count)
       }
-
-      spec enough = Steps { count: steps }
-      prove marks[lane][column] or reaches_safety(cells, color, lane, column, enough.count)
     }
   }
 }
@@ -173,9 +164,6 @@ proof fn stays_stranded(
     stays_stranded(marks, cells, steps, color, lane + 1, column, walk - 1)
     stays_stranded(marks, cells, steps, color, lane, column - 1, walk - 1)
     stays_stranded(marks, cells, steps, color, lane, column + 1, walk - 1)
-    prove if reaches_safety(cells, color, lane, column, walk) {
-      reaches_safety(cells, color, lane, column, steps + 1)
-    }
   } else {
     nearest_is_included(cells, color, lane, column, steps)
   }

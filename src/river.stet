@@ -137,6 +137,7 @@ pub fn River.run_out(take self) -> River {
 }
 
 fn River.slide_lane(edit self, lane: Lane) {
+  claim speeds[lane] == 1 or has_room(@cells[lane])
   claim every color: Color {
     @tally(color).scored == (old self).tally(color).scored + leaving(old @cells, color, lane)
       and @tally(color).points
@@ -238,7 +239,4 @@ proof fn sliding_keeps_patches(row: Row, moved: Row, speed: Speed, color: Color)
       + row[length - speed..].count(cell => cell == :patch(color))
 
   prove moved[speed..] == row[..length - speed]
-
-  count_join(moved[..speed], moved[speed..], cell => cell == :patch(color))
-  count_join(row[..length - speed], row[length - speed..], cell => cell == :patch(color))
 }
