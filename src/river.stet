@@ -101,7 +101,13 @@ pub fn River.shift(edit self) -> Shift {
       leaving(@cells, color, lane) == leaving(old @cells, color, lane)
     }
 
+    spec before = @cells
     @slide_lane(lane)
+
+    // The lanes that are done keep their room, because this slide left them alone.
+    prove every done in 0..lane {
+      @cells[done] == before[done] and (speeds[done] == 1 or has_room(before[done]))
+    }
   }
 
   slid = @cells
@@ -137,6 +143,8 @@ pub fn River.run_out(take self) -> River {
 }
 
 fn River.slide_lane(edit self, lane: Lane) {
+  claim every other in 0..lane_count { other == lane or @cells[other] == (old @cells)[other] }
+  claim has_slid(@cells[lane], (old @cells)[lane], speeds[lane])
   claim speeds[lane] == 1 or has_room(@cells[lane])
   claim every color: Color {
     @tally(color).scored == (old self).tally(color).scored + leaving(old @cells, color, lane)
