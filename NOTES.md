@@ -17,3 +17,11 @@ SPEC.md is a short brief. These are the choices that the owner might want to mak
 5. Each player adds exactly one patch a round, on open water in the headwaters. There's always room for it, and a refused move changes nothing.
 6. The preview shows what will really happen if nobody adds a patch.
 7. The computer plays by the same rules as I do.
+
+## Other rules
+- Commands ignore case and surrounding spaces. An empty line shows the board again.
+- `quit` and the end of input both leave the game unfinished, with exit code 0. Nothing is saved.
+- A wrong option exits with 2, and input that can't be read exits with 1.
+- A preview shows at most 25 shifts, which is as many as a whole game can have.
+- Between two people, `undo` takes back one move, whoever made it. Once the last patch is placed, the game ends and can't be undone.
+- A hint is the move that the hard level would play.

@@ -3,8 +3,8 @@
 import random
 import ./board { Cell, Lane, lane_count }
 
-// Each lane is a run of stretches of three cells, with a log in the first or the second. So no lane
-// gets more logs than another, and there's always water between two logs.
+// Each lane is a run of stretches of three cells, with a log in the first or the second. So all
+// lanes are equally crowded, and there's always water between two logs.
 const stretch = 3
 
 // A lane's pattern repeats after this many stretches, which is longer than any game.
