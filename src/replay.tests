@@ -1,0 +1,21 @@
+// Lets tests reach a position by listing the moves that lead to it.
+import ./command
+import ./game { Game }
+
+// Two whole games on river 3.
+pub const black_wins =
+  "e4 e5 a4 a3 d4 b2 b5 e2 e1 e4 e1 d5 d3 a2 a1 a4 a1 b1 b1 b2 b3 a1 a1 e4 d1 e4 d4 a2 e2 e1 a2 b4"
+
+pub const brown_wins =
+  "e4 e5 a3 e1 e1 a5 d1 d4 e1 a1 a1 e4 b1 b2 e3 d2 e1 a1 e1 a3 d1 a1 a1 d4 d2 d1 a2 e1 e1 a1 a1 d4"
+
+// The game on this river after the listed moves, such as "b1 a2".
+pub fn game_after(river_number: Int, moves: Str) -> Game {
+  var now = Game(river_number)
+  for move in moves.words() {
+    :place(spot) = command.parse(move) else panic("not a cell")
+    _ = now.play(spot)
+  }
+
+  now
+}
