@@ -1,6 +1,9 @@
 // These tests run the real main on a simulated machine.
 import server/scenarios { run_command }
+import ./computer
 import ./game { Game }
+import ./replay { black_wins, game_after }
+import ./session { Player }
 import ./view
 
 // Runs the program to its end, and returns what it printed.
@@ -28,6 +31,38 @@ test "two people can play a whole game" with scenarios {
   printed = transcript(two_people, input)
   expect printed.count(" plays ") == 32
   expect printed.ends_with("{view.accounts(expected.river)}\n{view.outcome(expected)}\n")
+}
+
+test "every shift after the last round is reported, and the end can't be undone" with scenarios {
+  printed = transcript("--river 3 --brown human", "{black_wins.replace(" ", "\n")}\nundo\n")
+  expect printed.ends_with("""
+    Black plays b4.
+    The river shifts.
+
+    That was the last round. The river runs on until it's clear.
+    The river shifts. Brown scores 2. Brown loses a7, a8.
+           After the shift
+           1 2 3 4 5 6 7 8 9 10
+           --- Black's bank ---
+    a >    . = . O = X o o = X
+    b >>   = . . . = ~ = X ~ ~
+    c >>>  = . = . . = ~ ~ = ~
+    d >>   = . . = . ~ = ~ ~ =
+    e >    . . = O . = ~ = O ~
+           --- Brown's bank ---
+    The river shifts. Black scores 1.
+    The river shifts. Black scores 2. Brown scores 1.
+    The river shifts.
+    The river shifts.
+    The river shifts. Black scores 1.
+    The river shifts.
+    The river shifts. Brown scores 6.
+
+    Black (X): 22 points. Placed 16 = 10 scored + 6 absorbed + 0 in the river.
+    Brown (O): 20 points. Placed 16 = 9 scored + 7 absorbed + 0 in the river.
+    Black wins, 22 to 20.
+
+    """)
 }
 
 test "a capture is announced and drawn" with scenarios {
@@ -89,6 +124,25 @@ test "the computer can play itself, and a river's number repeats the game" with 
   expect transcript(arguments, "") == printed
 }
 
+// On these rivers, each level's first move sets it apart from any other depth up to six turns.
+const telling_rivers = [1, 2, 8, 10, 96]
+
+test "each level looks as far ahead as README.md says" with scenarios {
+  (level, depth) = each((Player.easy, 1), (Player.medium, 2), (Player.hard, 4), (Player.expert, 6))
+  expect level.depth == depth
+
+  number = each(telling_rivers)
+  expected = computer.choose(Game(number), depth, number)
+  printed = transcript("--river {number} --black {level.name} --brown human", "")
+  expect printed.contains("\nBlack plays {expected.name()}.\n")
+}
+
+test "with no options, a person plays medium on a river whose number repeats it" with scenarios {
+  printed = transcript("", "preview 25\n")
+  number = printed.cut_text("on river ").1?.cut('.').0 else panic("the river isn't named")
+  expect transcript("--river {number} --black human --brown medium", "preview 25\n") == printed
+}
+
 test "a wrong option is refused" with scenarios {
   arguments = each("--black wizard", "--river x", "extra")
   scenarios.run(main, autostart: false, () => {
@@ -112,8 +166,9 @@ test "between two people, undo returns the turn to whoever moved last" with scen
 }
 
 test "a hint is the hard level's move, and isn't played" with scenarios {
-  printed = transcript("--river 1", "hint\n")
+  river = "--river {each(telling_rivers)}"
+  printed = transcript(river, "hint\n")
   expect not printed.contains(" plays ")
   cell = printed.cut_text("\nTry ").1 else panic("no hint")
-  expect transcript("--river 1 --black hard --brown human", "").contains("Black plays {cell[..3]}")
+  expect transcript("{river} --black hard --brown human", "").contains("Black plays {cell[..3]}")
 }

@@ -23,6 +23,12 @@ expect_text 'Shift +25'
 expect_text 'Black plays c3.'
 test "$(awk 'length > 80' out)" = ''
 
+# Input that can't be read is an error, and not the end of input.
+code=0
+"$PROGRAM" --river 1 < . > /dev/null 2> out || code=$?
+test "$code" = 1
+expect_text 'standard input'
+
 # The prompt comes out before the program waits for an answer, even through a pipe.
 mkfifo answers
 "$PROGRAM" --river 1 < answers | while read -r line; do
