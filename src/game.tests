@@ -1,3 +1,8 @@
+import random
+import ./board { Board }
+import ./capture { Marks }
+import ./model { Model, ModelShift, Picture }
+
 // Turns a generated number into a legal move.
 fn Game.pick(self, number: u8) -> Spot {
   moves = @moves()
@@ -59,4 +64,62 @@ test "a preview of the last move shows how the game really ends" (number: Int, p
   while game.run_on() is some(shift) { real.push(shift) }
   expect tried.preview(real.size) == real
   expect tried.run_out() == game.river
+}
+
+fn picture_of(cells: Board, absorbed: Marks = [[false; length]; lane_count]) -> Picture {
+  List.filled_by(lane_count, lane => List.filled_by(length, column => {
+    symbol: u8 = match cells[lane][column] {
+      :water => '.'
+      :log => '='
+      :patch(:black) => 'X'
+      :patch(:brown) => 'O'
+    }
+
+    if absorbed[lane][column] { symbol.lower_ascii() } else { symbol }
+  }))
+}
+
+fn as_in_model(shift: Shift) -> ModelShift {
+  ModelShift {
+    lanes: picture_of(shift.cells, shift.absorbed),
+    points: [shift.black_points, shift.brown_points],
+  }
+}
+
+fn expect_same_river(real: River, model: Model) {
+  expect picture_of(real.cells) == model.lanes
+  for side, color in Color.all {
+    tally = real.tally(color)
+    account = model.accounts[side]
+    expect (tally.placed, tally.scored, tally.absorbed, tally.points, real.afloat(color))
+      == (account.placed, account.scored, account.absorbed, account.points, model.afloat(side))
+  }
+}
+
+test "any game goes as the plain model says, from the first move until the river is clear" (
+  number: Int,
+  seed: Int,
+) {
+  var game = Game(number), model = Model(number), rng = random.new(seed)
+  while model.turns() < 32 {
+    expect game.to_move() == Color.all[model.side_to_move()]
+    spot = Spot { lane: rng.below(5), column: rng.below(6) }
+    if model.allows(spot.lane, spot.column) {
+      expect game.play(spot).map(shift => as_in_model(shift)) == model.play(spot.lane, spot.column)
+    } else if spot.column == 5 {
+      expect game.play(spot) fails :too_far_downstream
+    } else {
+      expect game.play(spot) fails :occupied
+    }
+
+    expect_same_river(game.river, model)
+  }
+
+  expect game.to_move() is none
+  while not model.is_clear() {
+    expect game.run_on().map(shift => as_in_model(shift)) == model.shift()
+    expect_same_river(game.river, model)
+  }
+
+  expect game.run_on() is none
 }
