@@ -2,7 +2,8 @@
 import server/scenarios { run_command }
 import ./computer
 import ./game { Game }
-import ./replay { black_wins, game_after }
+import ./model_session { Sitting }
+import ./replay { black_wins }
 import ./session { Player }
 import ./view
 
@@ -171,4 +172,26 @@ test "a hint is the hard level's move, and isn't played" with scenarios {
   expect not printed.contains(" plays ")
   cell = printed.cut_text("\nTry ").1 else panic("no hint")
   expect transcript("{river} --black hard --brown human", "").contains("Black plays {cell[..3]}")
+}
+
+fn expect_printed_as_modeled(sitting: Sitting) {
+  [black, brown] = sitting.players
+  arguments = "--river {sitting.river_number} --black {black} --brown {brown}"
+  expect transcript(arguments, sitting.typed) == sitting.printed
+}
+
+const pairings = [["human", "human"], ["human", "easy"], ["medium", "human"], ["easy", "medium"]]
+
+test "all that a sitting prints is what the model says" (number: Int, seed: Int, line_count: u8)
+    with scenarios {
+  players = pairings[seed.floor_mod(pairings.size)]
+  expect_printed_as_modeled(Sitting(number, players, seed, line_count))
+}
+
+// A generated sitting may stop early, so these make sure that whole games are compared too.
+test "all that a whole game prints is what the model says" with scenarios {
+  number = each(1..=3)
+  sitting = Sitting(number, each(pairings), seed: number, line_count: 1000)
+  expect sitting.moves.size == 32 and sitting.printed.contains(" loses ")
+  expect_printed_as_modeled(sitting)
 }
