@@ -16,17 +16,36 @@ pub type Game { pub readonly river: River, pub readonly turns: Turn }
   // Each player adds exactly one patch a round.
   claim @river.black.placed + @river.brown.placed == @turns
   claim @river.black.placed == @turns / 2 + Int(@turns % 4 == 1)
+  // The river has shifted once for each round that's been played, until it runs on after the last.
+  claim if @turns < turn_count { @river.shifts == @turns / 2 } else { @river.shifts >= round_count }
   // There's room for the round's remaining patches, since lanes 1 and 3 bring in fresh water.
   claim @turns == turn_count
     or Int(has_room(@river.cells[1])) + Int(has_room(@river.cells[3])) >= 2 - @turns % 2
 
-pub fn Game.new(river_number: Int) -> Game { Game { river: River(river_number), turns: 0 } }
+pub fn Game.new(river_number: Int) -> Game {
+  claim result.turns == 0 and result.river == River(river_number)
+
+  Game { river: River(river_number), turns: 0 }
+}
 
 // The round that the next turn belongs to, counting from 1.
 pub fn Game.round(self) -> Int { @turns / 2 + 1 }
 
 // Playing last before a shift is an advantage, so the lead alternates: Black, Brown, Brown, Black.
 pub fn Game.to_move(self) -> Color? {
+  claim (result is none)
+    == (@river.black.placed == round_count and @river.brown.placed == round_count)
+
+  // Whoever has yet to add this round's patch moves. If both have, Black leads the odd rounds.
+  claim if result is some(color) {
+    (color == :black)
+      == if @river.black.placed == @river.brown.placed {
+        @river.black.placed % 2 == 0
+      } else {
+        @river.black.placed < @river.brown.placed
+      }
+  }
+
   if @turns == turn_count { return none }
   if @turns % 4 is 0 | 3 { :black } else { :brown }
 }
@@ -130,6 +149,9 @@ pub fn Game.run_on(edit self) -> Shift? {
 
 // The color with more points so far, or none if they're level.
 pub fn Game.leader(self) -> Color? {
+  claim (result == :black) == (@river.black.points > @river.brown.points)
+  claim (result == :brown) == (@river.brown.points > @river.black.points)
+
   lead = @river.black.points - @river.brown.points
   if lead > 0 { :black } else if lead < 0 { :brown } else { none }
 }

@@ -24,7 +24,7 @@ pub type River {
 pub data Shift { cells: Board, absorbed: Marks, black_points: Int, brown_points: Int }
 
 pub fn River.new(number: Int) -> River {
-  claim result.black == Tally {} and result.brown == Tally {}
+  claim result.black == Tally {} and result.brown == Tally {} and result.shifts == 0
   claim every row in result.cells { has_room(row) }
 
   driftwood = Driftwood(number)
@@ -39,6 +39,11 @@ pub fn River.new(number: Int) -> River {
 }
 
 pub fn River.tally(self, color: Color) -> Tally {
+  claim result == match color {
+    :black => @black
+    :brown => @brown
+  }
+
   if color == :black { @black } else { @brown }
 }
 
@@ -49,7 +54,11 @@ pub fn River.afloat(self, color: Color) -> Int {
   tally.placed - tally.scored - tally.absorbed
 }
 
-pub fn River.is_clear(self) -> Bool { @afloat(:black) == 0 and @afloat(:brown) == 0 }
+pub fn River.is_clear(self) -> Bool {
+  claim result == is_clear_before(@cells, length)
+
+  @afloat(:black) == 0 and @afloat(:brown) == 0
+}
 
 pub fn River.place(edit self, color: Color, spot: Spot) {
   require @cells[spot.lane][spot.column] == :water
@@ -194,6 +203,13 @@ fn River.absorb(edit self, marks: Marks) {
 
 pub spec fn patch_count(cells: Board, color: Color) -> Int {
   cells.sum(row => row.count(cell => cell == :patch(color)))
+}
+
+// Whether the first `columns` columns have no patch in them.
+pub spec fn is_clear_before(cells: Board, columns: Int) -> Bool {
+  every lane in 0..lane_count {
+    every column in 0..length { column >= columns or cells[lane][column] is :water | :log }
+  }
 }
 
 // Whether one of a lane's first two cells is open water.
