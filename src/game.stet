@@ -144,6 +144,12 @@ pub fn Game.run_on(edit self) -> Shift? {
   claim @turns == old @turns
   claim (result is none) == (old @river).is_clear()
 
+  // Nothing happens to the river but the shift that's returned.
+  claim match result {
+    some(shift) => (old @river).shifted() == (@river, shift)
+    none => @river == old @river
+  }
+
   if @river.is_clear() { none } else { @river.shift() }
 }
 

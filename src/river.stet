@@ -138,8 +138,17 @@ pub fn River.shifted(take self) -> (River, Shift) {
 
 // The next shifts, as they'll be if nobody adds a patch.
 pub fn River.preview(self, count: Size) -> List<Shift> {
+  claim result.size == count
+  claim every at in 0..count { result[at] == @after(at).shifted().1 }
+
   var later = self, coming = List<Shift>()
-  for _ in 0..count { coming.push(later.shift()) }
+  for done in 0..count {
+    invariant later == @after(done) and coming.size == done
+    invariant every at in 0..done { coming[at] == @after(at).shifted().1 }
+
+    coming.push(later.shift())
+  }
+
   coming
 }
 
@@ -147,7 +156,17 @@ pub fn River.preview(self, count: Size) -> List<Shift> {
 pub fn River.run_out(take self) -> River {
   claim result.is_clear()
 
-  while not @is_clear() { _ = @shift() }
+  // Nothing happens to the river but shifts, and they stop as soon as it's clear.
+  claim result.shifts >= old @shifts and result == (old self).after(result.shifts - old @shifts)
+  claim every count in 0..result.shifts - old @shifts { not (old self).after(count).is_clear() }
+
+  while not @is_clear() {
+    invariant @shifts >= old @shifts and self == (old self).after(@shifts - old @shifts)
+    invariant every count in 0..@shifts - old @shifts { not (old self).after(count).is_clear() }
+
+    _ = @shift()
+  }
+
   self
 }
 
@@ -199,6 +218,11 @@ fn River.absorb(edit self, marks: Marks) {
       }
     }
   }
+}
+
+// The river after `count` shifts, with nothing else done to it.
+pub spec fn River.after(self, count: Int) -> River {
+  if count <= 0 { self } else { @after(count - 1).shifted().0 }
 }
 
 pub spec fn patch_count(cells: Board, color: Color) -> Int {
