@@ -139,12 +139,16 @@ pub fn River.shifted(take self) -> (River, Shift) {
 // The next shifts, as they'll be if nobody adds a patch.
 pub fn River.preview(self, count: Size) -> List<Shift> {
   claim result.size == count
-  claim every at in 0..count { result[at] == @after(at).shifted().1 }
+  claim every at in 0..count {
+    @after(at).shifted() returns _ and result[at] == @after(at).shifted().1
+  }
 
   var later = self, coming = List<Shift>()
   for done in 0..count {
     invariant later == @after(done) and coming.size == done
-    invariant every at in 0..done { coming[at] == @after(at).shifted().1 }
+    invariant every at in 0..done {
+      @after(at).shifted() returns _ and coming[at] == @after(at).shifted().1
+    }
 
     coming.push(later.shift())
   }
@@ -223,6 +227,45 @@ fn River.absorb(edit self, marks: Marks) {
 // The river after `count` shifts, with nothing else done to it.
 pub spec fn River.after(self, count: Int) -> River {
   if count <= 0 { self } else { @after(count - 1).shifted().0 }
+}
+
+// A preview comes true: the next shift is the first that it showed, and the rest are still to come.
+pub proof fn preview_comes_true(now: River, count: Size, at: Size) {
+  require at < count
+  claim now.preview(count)[at]
+    == if at == 0 { now.shifted().1 } else { now.shifted().0.preview(count - 1)[at - 1] }
+
+  next = now.shifted().0
+  if at > 0 and now.preview(count) returns shown and next.preview(count - 1) returns rest {
+    first_shift_can_be_split_off(now, at - 1)
+    prove shown[at] == now.after(at).shifted().1
+    prove rest[at - 1] == next.after(at - 1).shifted().1
+    prove identical(now.after(at), next.after(at - 1))
+  }
+}
+
+// If nobody adds a patch, a shift doesn't change how the river was foretold to end.
+pub proof fn forecast_holds(now: River) {
+  require not now.is_clear()
+  claim now.shifted().0.run_out() == now.run_out()
+
+  next = now.shifted().0
+  if now.run_out() returns first and next.run_out() returns second {
+    prove first.shifts > now.shifts
+    first_shift_can_be_split_off(now, first.shifts - now.shifts - 1)
+    first_shift_can_be_split_off(now, second.shifts - next.shifts)
+    prove first == next.after(first.shifts - now.shifts - 1)
+    prove second == now.after(second.shifts - next.shifts + 1)
+    prove first.shifts - now.shifts - 1 >= second.shifts - next.shifts
+    prove first.shifts - now.shifts - 1 <= second.shifts - next.shifts
+  }
+}
+
+proof fn first_shift_can_be_split_off(now: River, count: Int) {
+  require count >= 0
+  claim now.after(count + 1) == now.shifted().0.after(count)
+
+  if count > 0 { first_shift_can_be_split_off(now, count - 1) }
 }
 
 pub spec fn patch_count(cells: Board, color: Color) -> Int {
