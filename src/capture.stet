@@ -5,6 +5,7 @@ pub type Marks = [[Bool; length]; lane_count]
 
 // Marks each patch whose group touches neither open water nor its own bank.
 pub fn find_cut_off(cells: Board) -> Marks {
+  claim terminates
   claim every lane in 0..lane_count {
     every column in 0..length { result[lane][column] == is_cut_off(cells, lane, column) }
   }
@@ -26,6 +27,7 @@ pub fn find_cut_off(cells: Board) -> Marks {
   spec var steps = 0
   loop {
     invariant steps >= 0 and marks_beyond(stranded, cells, steps)
+    decreases mark_count(stranded)
 
     rest = mark((lane, column) => {
       stranded[lane][column] and not has_safe_friend(cells, stranded, lane, column)
@@ -37,6 +39,7 @@ pub fn find_cut_off(cells: Board) -> Marks {
       return stranded
     }
 
+    proof fewer_marks(rest, stranded)
     stranded = rest
     spec steps += 1
   }
@@ -120,6 +123,30 @@ spec fn marks_beyond(marks: Marks, cells: Board, steps: Int) -> Bool {
           and not reaches_safety(cells, color, lane, column, steps))
     }
   }
+}
+
+spec fn mark_count(marks: Marks) -> Int { marks.sum(row => row.count(is_marked => is_marked)) }
+
+proof fn fewer_marks(rest: Marks, marks: Marks) {
+  require rest != marks
+  require every lane in 0..lane_count {
+    every column in 0..length { marks[lane][column] or not rest[lane][column] }
+  }
+
+  claim 0 <= mark_count(rest) < mark_count(marks)
+
+  fewer_in_row(rest[0], marks[0])
+  fewer_in_row(rest[1], marks[1])
+  fewer_in_row(rest[2], marks[2])
+  fewer_in_row(rest[3], marks[3])
+  fewer_in_row(rest[4], marks[4])
+}
+
+proof fn fewer_in_row(rest: [Bool], row: [Bool]) {
+  require rest.size == row.size, every column in 0..row.size { row[column] or not rest[column] }
+  claim rest.count(is_marked => is_marked) + Int(rest != row) <= row.count(is_marked => is_marked)
+
+  if row.size > 0 { fewer_in_row(rest[1..], row[1..]) }
 }
 
 // Once one more step rescues nothing, no number of steps will.

@@ -1,6 +1,6 @@
 // Whose turn it is, where they may play, and how the game ends.
 import ./board { Color, Spot, lane_count, length, speeds }
-import ./river { River, Shift, Tally, has_room }
+import ./river { River, Shift, Tally, has_room, is_clear_before }
 
 pub const round_count = 16
 pub const turn_count = 2 * round_count
@@ -18,6 +18,11 @@ pub type Game { pub readonly river: River, pub readonly turns: Turn }
   claim @river.black.placed == @turns / 2 + Int(@turns % 4 == 1)
   // The river has shifted once for each round that's been played, until it runs on after the last.
   claim if @turns < turn_count { @river.shifts == @turns / 2 } else { @river.shifts >= round_count }
+  // From the last round on, each shift clears another column, so the game comes to an end.
+  claim if @turns == turn_count {
+    is_clear_before(@river.cells, @river.shifts - round_count + 1)
+      and @river.shifts < round_count + length
+  }
   // There's room for the round's remaining patches, since lanes 1 and 3 bring in fresh water.
   claim @turns == turn_count
     or Int(has_room(@river.cells[1])) + Int(has_room(@river.cells[3])) >= 2 - @turns % 2

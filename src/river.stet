@@ -158,13 +158,17 @@ pub fn River.preview(self, count: Size) -> List<Shift> {
 
 // The river once it has run clear, if nobody adds a patch.
 pub fn River.run_out(take self) -> River {
-  claim result.is_clear()
+  claim terminates
+  claim result.is_clear() and result.shifts <= old @shifts + length
 
   // Nothing happens to the river but shifts, and they stop as soon as it's clear.
   claim result.shifts >= old @shifts and result == (old self).after(result.shifts - old @shifts)
   claim every count in 0..result.shifts - old @shifts { not (old self).after(count).is_clear() }
 
+  spec latest = @shifts + length
   while not @is_clear() {
+    invariant is_clear_before(@cells, @shifts - old @shifts) and @shifts <= latest
+    decreases latest - @shifts
     invariant @shifts >= old @shifts and self == (old self).after(@shifts - old @shifts)
     invariant every count in 0..@shifts - old @shifts { not (old self).after(count).is_clear() }
 
