@@ -115,6 +115,7 @@ pub fn Game.play(edit self, spot: Spot) -> Shift? {
 // The river as it would be with the next patch on this spot, before any shift.
 pub fn Game.trial(self, spot: Spot) -> River {
   claim succeeds == @allows(spot)
+  claim if succeeds { result.has_same_logs(@river) }
   claim if succeeds and @to_move() is some(color) {
     every lane in 0..lane_count {
       every column in 0..length {

@@ -62,6 +62,7 @@ pub fn River.is_clear(self) -> Bool {
 
 pub fn River.place(edit self, color: Color, spot: Spot) {
   require @cells[spot.lane][spot.column] == :water
+  claim @has_same_logs(old self)
 
   @cells[spot.lane][spot.column] = :patch(color)
   edit tally = if color == :black { @black } else { @brown }
@@ -93,6 +94,10 @@ pub fn River.shift(edit self) -> Shift {
   claim @black.placed == old @black.placed and @brown.placed == old @brown.placed
   claim @shifts == old @shifts + 1
 
+  // What comes in is the next of the driftwood, whatever has been played.
+  claim @driftwood == old @driftwood
+  claim every lane in 0..lane_count { @has_brought_in(result.cells[lane], lane) }
+
   // The next round has somewhere to play.
   claim every lane in 0..lane_count { speeds[lane] == 1 or has_room(@cells[lane]) }
 
@@ -105,6 +110,7 @@ pub fn River.shift(edit self) -> Shift {
     invariant every done in 0..lane { has_slid(@cells[done], (old @cells)[done], speeds[done]) }
 
     invariant every done in 0..lane { speeds[done] == 1 or has_room(@cells[done]) }
+    invariant every done in 0..lane { @has_brought_in(@cells[done], done) }
 
     prove every color: Color {
       leaving(@cells, color, lane) == leaving(old @cells, color, lane)
@@ -181,6 +187,7 @@ pub fn River.run_out(take self) -> River {
 fn River.slide_lane(edit self, lane: Lane) {
   claim every other in 0..lane_count { other == lane or @cells[other] == (old @cells)[other] }
   claim has_slid(@cells[lane], (old @cells)[lane], speeds[lane])
+  claim @has_brought_in(@cells[lane], lane)
   claim speeds[lane] == 1 or has_room(@cells[lane])
   claim every color: Color {
     @tally(color).scored == (old self).tally(color).scored + leaving(old @cells, color, lane)
@@ -270,6 +277,28 @@ proof fn first_shift_can_be_split_off(now: River, count: Int) {
   claim now.after(count + 1) == now.shifted().0.after(count)
 
   if count > 0 { first_shift_can_be_split_off(now, count - 1) }
+}
+
+// Whether two rivers have their logs in the same places, both now and upstream.
+pub spec fn River.has_same_logs(self, other: River) -> Bool {
+  @driftwood == other.driftwood and @shifts == other.shifts and every lane in 0..lane_count {
+    every column in 0..length {
+      (@cells[lane][column] == :log) == (other.cells[lane][column] == :log)
+    }
+  }
+}
+
+// Nobody is surprised by a log: each comes where a preview showed it, whatever patches are added.
+pub proof fn patches_never_move_logs(previewed: River, played: River) {
+  require previewed.has_same_logs(played)
+  claim previewed.shifted().0.has_same_logs(played.shifted().0)
+}
+
+// Whether the cells that the latest shift brought into a lane are the driftwood that was due.
+pub spec fn River.has_brought_in(self, row: Row, lane: Lane) -> Bool {
+  every column in 0..speeds[lane] {
+    row[column] == @driftwood.cell(lane, @shifts * speeds[lane] + length - 1 - column)
+  }
 }
 
 pub spec fn patch_count(cells: Board, color: Color) -> Int {
