@@ -70,11 +70,27 @@ pub fn Game.moves(self) -> List<Spot> {
 
   var spots = List<Spot>()
   for lane in 0..lane_count {
+    // Without these invariants, the prover needs a long search to find the proof.
+    invariant every other: Spot { spots.has(other) == (@allows(other) and other.lane < lane) }
+
     for column in 0..headwaters {
+      invariant every other: Spot {
+        spots.has(other)
+          == (@allows(other)
+            and (other.lane < lane or (other.lane == lane and other.column < column)))
+      }
+
       spot = Spot { lane, column }
       if @refusal(spot) is none { spots.push(spot) }
     }
   }
+
+  // Lanes 1 and 3 are where there's always room.
+  prove @turns == turn_count
+    or spots.has(Spot { lane: 1, column: 0 })
+    or spots.has(Spot { lane: 1, column: 1 })
+    or spots.has(Spot { lane: 3, column: 0 })
+    or spots.has(Spot { lane: 3, column: 1 })
 
   spots
 }
