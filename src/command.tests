@@ -9,7 +9,11 @@ expect parse("  C3\t") == :place(Spot { lane: 2, column: 2 })
 expect parse("") == :board
 expect parse("Quit") == :quit
 
-expect parse("preview") == :preview(none, 3)
+expect parse(each("undo", "u")) == :undo
+expect parse(each("quit", "q")) == :quit
+expect parse(each("help", "rules", "?")) == :help
+
+expect parse(each("preview", "p")) == :preview(none, 3)
 expect parse("p 25") == :preview(none, 25)
 expect parse("try b1") == :preview(Spot { lane: 1, column: 0 }, 3)
 expect parse("t b1 1") == :preview(Spot { lane: 1, column: 0 }, 1)

@@ -29,6 +29,27 @@ test "pruning never costs the best move" {
   expect plain_margin(chosen, player, depth - 1) == plain_margin(now, player, depth)
 }
 
+// One color plays its worst move at every turn, and the other its best.
+fn lopsided_position(loser: Color, turns: Int) -> Game {
+  var now = Game(1)
+  for _ in 0..turns {
+    spot = now.moves().min_by(spot => plain_margin(after(now, spot), loser, 0))
+    now = after(now, spot else panic("no moves"))
+  }
+
+  now
+}
+
+test "the best move is still found when one color is far behind" {
+  loser = each(Color.all)
+  now = lopsided_position(loser, each(28..32))
+  expect plain_margin(now, loser, 0) < -50
+
+  player = now.to_move() else panic("the game is over")
+  chosen = after(now, choose(now, 2, each(0..3)))
+  expect plain_margin(chosen, player, 1) == plain_margin(now, player, 2)
+}
+
 // Plays a game, and returns the winner.
 fn duel(number: Int, black_depth: Depth, brown_depth: Depth) -> Color? {
   var now = Game(number)

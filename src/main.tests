@@ -1,5 +1,6 @@
 // These tests run the real main on a simulated machine.
 import server/scenarios { run_command }
+import ./board
 import ./computer
 import ./game { Game }
 import ./model_session { Sitting }
@@ -95,6 +96,13 @@ test "quitting and the end of input both leave the game" with scenarios {
 test "help has the rules, and board shows the river again" with scenarios {
   printed = transcript(two_people, "help\nboard\n")
   expect printed.contains("RULES") and printed.count("Round 1 of 16") == 2
+}
+
+test "the help gives the game's real limits" with scenarios {
+  printed = transcript(two_people, "help\n")
+  expect printed.contains("open water in columns 1 to {game.headwaters},")
+  expect printed.contains("the mouth, after column {board.length},")
+  expect printed.contains("After {game.round_count} rounds,")
 }
 
 test "try shows a move's future, and doesn't play it" with scenarios {

@@ -1,4 +1,6 @@
 import ./drawing { board_of }
+import ./model { Model }
+import ./model_view
 import ./replay { black_wins, brown_wins, game_after }
 
 test "the position shows the river now and after the shift, with the posted speeds" {
@@ -57,6 +59,17 @@ test "absorbed patches are drawn small, and named" {
     e >    . . . . . ~ ~ ~ ~ ~
            --- Brown's bank ---
     """
+}
+
+test "a preview of any length shows what the model says" {
+  now = game_after(3, "e4 e5 a3 e1 e1 a5 d1")
+  var modeled = Model(3)
+  for (lane, column) in [(4, 3), (4, 4), (0, 2), (4, 0), (4, 0), (0, 4), (3, 0)] {
+    _ = modeled.play(lane, column)
+  }
+
+  count = each(1..=25)
+  expect "{preview(now.river, count)}\n" == model_view.preview(modeled, count)
 }
 
 test "the accounts say where every patch is" {
