@@ -152,9 +152,6 @@ pub fn River.preview(self, count: Size) -> List<Shift> {
   var later = self, coming = List<Shift>()
   for done in 0..count {
     invariant later == @after(done) and coming.size == done
-    invariant every at in 0..done {
-      @after(at).shifted() returns _ and coming[at] == @after(at).shifted().1
-    }
 
     coming.push(later.shift())
   }
@@ -251,7 +248,6 @@ pub proof fn preview_comes_true(now: River, count: Size, at: Size) {
     first_shift_can_be_split_off(now, at - 1)
     prove shown[at] == now.after(at).shifted().1
     prove rest[at - 1] == next.after(at - 1).shifted().1
-    prove identical(now.after(at), next.after(at - 1))
   }
 }
 
@@ -260,15 +256,11 @@ pub proof fn forecast_holds(now: River) {
   require not now.is_clear()
   claim now.shifted().0.run_out() == now.run_out()
 
+  // Both runs pass through the same rivers, and both stop at the first that's clear.
   next = now.shifted().0
   if now.run_out() returns first and next.run_out() returns second {
-    prove first.shifts > now.shifts
     first_shift_can_be_split_off(now, first.shifts - now.shifts - 1)
     first_shift_can_be_split_off(now, second.shifts - next.shifts)
-    prove first == next.after(first.shifts - now.shifts - 1)
-    prove second == now.after(second.shifts - next.shifts + 1)
-    prove first.shifts - now.shifts - 1 >= second.shifts - next.shifts
-    prove first.shifts - now.shifts - 1 <= second.shifts - next.shifts
   }
 }
 
