@@ -1,5 +1,6 @@
 // One sitting at the terminal: it asks for moves, and tells the players what happens.
 import io
+import system { Stdout }
 import ./board { Color, Spot }
 import ./command
 import ./computer { Depth }
@@ -30,6 +31,11 @@ type Session {
 
 // Plays one game, until it ends or the player leaves.
 pub fn run(river_number: Int, black: Player, brown: Player) {
+  // Nothing that's been printed is held back while the computer thinks.
+  claim before computer.choose(_, _, _) {
+    after Console.print(_) returned _ { Stdout.flush called }
+  }
+
   Console.print("Where Two Rivers Meet, on river {river_number}. Type help for the rules.")
   Console.print("{view.label(:black)}: {black.name}. {view.label(:brown)}: {brown.name}.")
   var session = Session { game: Game(river_number), river_number, black, brown }, input = io.stdin()
