@@ -58,8 +58,14 @@ fn Session.player(self, color: Color) -> Player {
 fn Session.take_computer_turn(edit self, color: Color, depth: Depth) {
   // With nobody to prompt, show each round to whoever is watching.
   if @black != :human and @brown != :human and @game.turns % 2 == 0 { @show_position() }
-  spot = computer.choose(@game, depth, @river_number)
+  spot = @think(depth)
   @play(color, spot) catch _ { panic("the computer's move was refused") }
+}
+
+// A search can be slow, and output to a pipe or a file would wait for it, or be lost to Ctrl-C.
+fn Session.think(self, depth: Depth) -> Spot {
+  _ = Stdout.flush()  // If output is lost, the runtime reports that at exit.
+  computer.choose(@game, depth, @river_number)
 }
 
 // Answers commands until one changes the game. Returns false if the player leaves.
@@ -80,7 +86,7 @@ fn Session.take_human_turn(edit self, color: Color, edit input: io.Reader) -> Bo
           start = if trial is some(spot) { @game.trial(spot) } else { @game.river }
           Console.print(view.preview(start, count))
         }
-        :hint => Console.print("Try {computer.choose(@game, hint_depth, @river_number).name()}.")
+        :hint => Console.print("Try {@think(hint_depth).name()}.")
         :undo => if @undo() { return true }
         :board => @show_position()
         :help => Console.print(help)
