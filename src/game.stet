@@ -23,6 +23,7 @@ pub type Game { pub readonly river: River, pub readonly turns: Turn }
     is_clear_before(@river.cells, @river.shifts - round_count + 1)
       and @river.shifts < round_count + length
   }
+  claim @river.shifts <= 25
   // There's room for the round's remaining patches, since lanes 1 and 3 bring in fresh water.
   claim @turns == turn_count
     or Int(has_room(@river.cells[1])) + Int(has_room(@river.cells[3])) >= 2 - @turns % 2
@@ -184,8 +185,7 @@ pub fn Game.leader(self) -> Color? {
   if lead > 0 { :black } else if lead < 0 { :brown } else { none }
 }
 
+// The limits are spelled out as README.md has them, so that a slip in a constant breaks a proof.
 pub spec fn Game.allows(self, spot: Spot) -> Bool {
-  @turns < turn_count
-    and spot.column < headwaters
-    and @river.cells[spot.lane][spot.column] == :water
+  @turns < 2 * 16 and spot.column < 5 and @river.cells[spot.lane][spot.column] == :water
 }
