@@ -29,6 +29,25 @@ test "pruning never costs the best move" {
   expect plain_margin(chosen, player, depth - 1) == plain_margin(now, player, depth)
 }
 
+fn searched_margin(now: Game, player: Color, depth: Int) -> Int {
+  search(now, player, depth, -unbounded, unbounded)
+}
+
+// Trying every line is too slow past four turns, so each depth is checked by the one before it.
+test "up to expert's six turns, a search is as good as searching each move by itself" {
+  // The sixth turn seldom changes which move is best, but on river 2 after ten turns it does.
+  now = random_position(2, each(0, 5, 10, 15, 26))
+  depth = each(4..=6)
+  player = now.to_move() else panic("the game is over")
+  best = now.moves().map(spot => searched_margin(after(now, spot), player, depth - 1)).max()
+  expect searched_margin(now, player, depth) == best
+  expect searched_margin(after(now, choose(now, depth, 0)), player, depth - 1) == best
+
+  // What one color can force is just what the other has to give up.
+  rival: Color = if player == :black { :brown } else { :black }
+  expect -searched_margin(now, rival, depth) == best
+}
+
 // One color plays its worst move at every turn, and the other its best.
 fn lopsided_position(loser: Color, turns: Int) -> Game {
   var now = Game(1)
