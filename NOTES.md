@@ -1,15 +1,7 @@
 # Notes
 
 ## Open questions about the spec
-SPEC.md is a short brief. These are the choices that the owner might want to make differently.
-
-- **Is driftwood welcome?** The brief has none. With one patch each per round, an empty river stays too thin to surround anything: in trial games, most boards gave few captures, or a draw every time. So a third of the river is logs, which belong to nobody and can be previewed like everything else.
-- **What is a patch worth?** The brief only says that it scores. If all were equal, both players would hug their own banks and draw. So a patch is worth 1 point in the lane at its own bank, and one more for each lane farther out.
-- **What is open water?** Taken to be any empty cell beside the group, or the sea past the mouth.
-- **Does placing a patch capture?** No. Captures are only judged after a shift.
-- **Does an absorbed patch change color?** No. It leaves the river and scores for nobody, so that it's counted only once.
-- **Should Brown get something for Black's edge?** Black adds the game's last patch, and Brown gets nothing in return. When a level plays itself, Black wins 56% of the decided games at medium (1,000 played) and 57% at expert (240), though only 51% at easy and hard. The alternative is a point or so for Brown, or a pair of games with the colors swapped.
-- **Should a game be saved?** It isn't, and `quit` or `q` leaves at once. The river's number and the same moves bring a game back. The alternative is to ask first, or to keep a file.
+- **Should a second sitting be refused a file that's already in use?** Today it isn't. If two are given the same `--game` file, it stays whole, but has the game of whichever wrote last.
 
 ## Rules that must always hold
 1. Each lane moves exactly its posted distance every round.
@@ -19,11 +11,24 @@ SPEC.md is a short brief. These are the choices that the owner might want to mak
 5. Each player adds exactly one patch a round, on open water in the headwaters. There's always room for it, and a refused move changes nothing.
 6. The preview shows what will really happen if nobody adds a patch.
 7. The computer plays by the same rules as I do.
+8. A game that's taken up with the same players goes on exactly as if it had never been broken off, including the computer's choices.
+9. Even if the program is killed, the record being kept is whole, and lacks no move that I've seen, unless I was told that saving failed.
+10. A review's costs are exact, so a level never faults its own moves.
+11. Without `--game` or `save`, nothing is written. A refusal and a review touch no file, and `save` never replaces a file that the game isn't being kept under.
 
 ## Other rules
-- Commands ignore case and surrounding spaces. An empty line shows the board again.
-- `quit` and the end of input both leave the game unfinished, with exit code 0. Nothing is saved.
+- A third of the river is logs. Without them it stays too thin to surround anything.
+- Placing a patch never captures. An absorbed patch leaves the river, and scores for nobody.
+- Brown gets no compensation for Black's having the last patch.
+- Commands ignore case and surrounding spaces, but a file's name keeps its case. An empty line shows the board again.
+- `quit` and the end of input both leave the game unfinished at once, with exit code 0. `quit` doesn't ask first.
 - A wrong option exits with 2, and input that can't be read exits with 1.
 - A preview shows at most 25 shifts, which is as many as a whole game can have. It shows as many as were asked for, even if the game would be over by then.
 - Between two people, `undo` takes back one move, whoever made it. Once the last patch is placed, the game ends and can't be undone.
 - A hint is the move that the hard level would play.
+- A move or an undo is written before it's announced, so `Couldn't save to FILE.` comes just before the line that announces it. At the start, it comes after the opening lines. Each later move tries again.
+- Taking a game up rewrites its record in the usual form, with the present players, even if the game is finished.
+- `save` compares names as they're spelled, so a game that's kept under `g.txt` is told that `./g.txt` already exists. It makes no folders, and doesn't expand `~`.
+- A record has reached a round once all the rounds before it are complete, even if it has no move in that round.
+- A word among a record's moves that isn't a cell is refused with its number, as an illegal move is.
+- Options that don't go together are refused before the file is read. A bad record is refused before its river or its round is compared.
