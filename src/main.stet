@@ -3,7 +3,9 @@
 // Plays one game, reading a command from each line of standard input.
 import cli
 import io
-import ./session { Player }
+import ./player { Player }
+import ./record { Record }
+import ./session
 
 // Where Two Rivers Meet: a surrounding game on a board whose rows flow at different speeds.
 data Options {
@@ -22,7 +24,7 @@ const random_rivers = 99_999
 fn main() -> u8 {
   options = cli.read<Options>("rivers") catch e { return cli.report(e) }
   river_number = options.river else (1 + Random.below(random_rivers))
-  session.run(river_number, options.black, options.brown) catch e {
+  session.run(Record(river_number, options.black, options.brown)) catch e {
     return io.report(1, "rivers: {e}")
   }
 

@@ -4,8 +4,8 @@ import ./board
 import ./computer
 import ./game { Game }
 import ./model_session { Sitting }
+import ./player { Player }
 import ./replay { black_wins }
-import ./session { Player }
 import ./view
 
 // Runs the program to its end, and returns what it printed.

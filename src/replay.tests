@@ -1,6 +1,7 @@
 // Lets tests reach a position by listing the moves that lead to it.
 import ./command
 import ./game { Game }
+import ./record { Record }
 
 // Two whole games on river 3.
 pub const black_wins =
@@ -18,4 +19,15 @@ pub fn game_after(river_number: Int, moves: Str) -> Game {
   }
 
   now
+}
+
+// The record of those moves, between two people.
+pub fn record_after(river_number: Int, moves: Str) -> Record {
+  var record = Record(river_number, :human, :human)
+  for move in moves.words() {
+    :place(spot) = command.parse(move) else panic("not a cell")
+    _ = record.play(spot)
+  }
+
+  record
 }
