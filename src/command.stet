@@ -49,7 +49,8 @@ fn parse_count(word: Str) -> ShiftCount {
   ShiftCount.of(number) else fail Mistake.bad_count
 }
 
-fn parse_spot(word: Str) -> Spot? {
+// Reads a cell's name, in lower case.
+pub fn parse_spot(word: Str) -> Spot? {
   lane = try lane_names.find(try word.get(0))
   number = try word.bytes[1..].parse_digits(10)
   if number == 0 { return none }

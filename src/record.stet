@@ -1,6 +1,8 @@
 // All that's needed to bring a game back: its river, its players and its moves.
+import unicode
 import ./board { Color, Spot }
-import ./game { Game }
+import ./command
+import ./game { Game, Refusal }
 import ./player { Player }
 import ./river { Shift }
 
@@ -12,6 +14,9 @@ pub type Record {
   pub readonly moves: List<Spot>,
   pub readonly game: Game,
 }
+
+// Why a text isn't a record. Moves are numbered from 1.
+pub type Flaw = empty | bad_heading | not_a_cell(move: Int) | illegal(move: Int, why: Refusal)
 
 pub fn Record.new(river_number: Int, black: Player, brown: Player) -> Record {
   Record { river_number, black, brown, moves: [], game: Game(river_number) }
@@ -48,4 +53,33 @@ pub fn Record.undone(self) -> Record? {
   }
 
   none
+}
+
+// Three lines, and then a line for each round's moves.
+pub fn Record.text(self) -> Text {
+  var text = "river {@river_number}\nblack {@black.name}\nbrown {@brown.name}\n"
+  for round in @moves.chunks(2) { text += "{round.map(spot => spot.name()).join(" ")}\n" }
+  text
+}
+
+// Reads a record, in any case and with any white space, and checks each move by playing it.
+pub fn parse(text: Str) -> Record {
+  lowered = text.lower_ascii()
+  words = unicode.words(lowered)
+  if words.is_empty() { fail Flaw.empty }
+
+  var record = parse_heading(words) else fail Flaw.bad_heading
+  for at, word in words[heading_words..] {
+    spot = command.parse_spot(word) else fail Flaw.not_a_cell(at + 1)
+    _ = record.play(spot) catch why { fail Flaw.illegal(at + 1, why) }
+  }
+
+  record
+}
+
+const heading_words = 6
+
+fn parse_heading(words: [Str]) -> Record? {
+  ["river", number, "black", black, "brown", brown, ..] = words else return none
+  Record(try number.to_int(), try Player.from_name(black), try Player.from_name(brown))
 }

@@ -1,3 +1,4 @@
+import random
 import ./replay { black_wins, game_after, record_after }
 
 test "a record's first moves lead where they led before" {
@@ -27,4 +28,58 @@ test moves_left_by_undo {
   :hard, :human, 5  => 2
   :hard, :human, 1  => none
   :hard, :easy, 5   => none
+}
+
+const heading = "river 7\nblack human\nbrown human\n"
+
+expect record_after(7, "").text() == heading
+expect record_after(7, "e5 a1 a3").text() == "{heading}e5 a1\na3\n"
+expect record_after(7, "e5 a1 a3 e1").text() == "{heading}e5 a1\na3 e1\n"
+
+test "what's written is read back the same" (number: Int, black: Player, brown: Player, count: u8) {
+  var record = Record(number, black, brown), rng = random.new(number)
+  for _ in 0..count % 33 {
+    _ = record.play(rng.choice(record.game.moves()) else panic("no moves"))
+  }
+
+  expect parse(record.text()) == record
+}
+
+test "the lowest and highest rivers are read back" {
+  record = Record(each(Int.min_value(), Int.max_value()), :easy, :expert)
+  expect parse(record.text()) == record
+}
+
+test "reading ignores case, and treats all white space alike" {
+  space = each(" ", "\n", "\t", "\r", "\r\n \r\n", "\u{b}", "\u{c}", "\u{a0}", "\u{2028}")
+  text = " River 7 BLACK human brown Human E5 a1 A3 ".replace(" ", space)
+  expect parse(text) == record_after(7, "e5 a1 a3")
+}
+
+expect parse(each("", " \r\n")) fails :empty
+
+test "a record has to begin with its river and both players, in order" {
+  text = each(
+    "river 7 black human brown",
+    "river 7 black human e5 a1",
+    "river 7 brown human black human",
+    "river seven black human brown human",
+    "river 9223372036854775808 black human brown human",
+    "river 7 black wizard brown human",
+    "river 7 black human brown wizard",
+    "e5 {heading}",
+  )
+
+  expect parse(text) fails :bad_heading
+}
+
+test "the first bad move is refused by its number" {
+  expect parse("{heading}e5 a1 {each("f1", "a0", "a11", "a3,", "undo")} e5") fails :not_a_cell(3)
+  expect parse("{heading}e5 e5 f1") fails :illegal(2, :occupied)
+  expect parse("{heading}a6") fails :illegal(1, :too_far_downstream)
+  expect parse("{record_after(3, black_wins).text()}c1") fails :illegal(33, :no_turns_left)
+}
+
+test "no text causes a panic" (text: Text) {
+  _ = parse(each("", heading) + text) catch _ { return }
 }
