@@ -22,3 +22,9 @@ undo           take back your last move, and any replies to it (or u)
 board          show the river again
 help           show this
 quit           leave the game (or q)
+
+KEEPING A GAME
+Start with --game FILE to keep the game's record in FILE, after every move and
+undo. If FILE exists, its game is taken up, and undo reaches its moves too.
+--black and --brown replace its players. A record is plain text: its river and
+players, as in river 7 black human brown medium, and then the moves in order.

@@ -31,3 +31,27 @@ pub fn record_after(river_number: Int, moves: Str) -> Record {
 
   record
 }
+
+// The record of a whole game that Brown won, 22 to 19.
+pub const finished_record = """
+  river 7
+  black human
+  brown medium
+  e5 a1
+  e5 a3
+  e2 e1
+  b5 d2
+  e1 c3
+  e1 d4
+  d2 a2
+  a5 a2
+  e2 b1
+  e2 b2
+  d2 a1
+  a1 d1
+  b1 b4
+  d4 e1
+  e1 a5
+  d2 a5
+
+  """

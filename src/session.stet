@@ -7,16 +7,20 @@ import ./computer { Depth }
 import ./game { Refusal, round_count }
 import ./record { Record }
 import ./river { Shift }
+import ./storage
 import ./view
 
 const help: Str = embed "help.txt"
 
 const hint_depth = 4
 
-type Session { record: Record }
+type Session {
+  record: Record,
+  kept_as: Text?,  // The name of the file that the record is kept in.
+}
 
 // Plays one game, until it ends or the player leaves.
-pub fn run(take record: Record) {
+pub fn run(take record: Record, kept_as: Str? = none, is_taken_up: Bool = false) {
   // Nothing that's been printed is held back while the computer thinks.
   claim before computer.choose(_, _, _) {
     after Console.print(_) returned _ { Stdout.flush called }
@@ -26,7 +30,12 @@ pub fn run(take record: Record) {
   Console.print(
     "{view.label(:black)}: {record.black.name}. {view.label(:brown)}: {record.brown.name}."
   )
-  var session = Session { record }, input = io.stdin()
+  if is_taken_up {
+    Console.print("Taken up after {record.moves.size.with_noun("move", "moves")}.")
+  }
+
+  var session = Session { record, kept_as }, input = io.stdin()
+  session.keep()
   while session.record.game.to_move() is some(color) {
     if session.record.player(color).depth is some(depth) {
       session.take_computer_turn(color, depth)
@@ -94,6 +103,7 @@ fn Session.show_position(self) {
 
 fn Session.play(edit self, color: Color, spot: Spot) {
   ending = @record.play(spot)
+  @keep()
   Console.print("{color.title} plays {spot.name()}.")
   if ending is some(shift) { report(shift) }
 }
@@ -105,8 +115,15 @@ fn Session.undo(edit self) -> Bool {
   }
 
   @record = earlier
+  @keep()
   Console.print("The move is taken back.")
   true
+}
+
+// This comes before a move is announced, so that a kill can't lose a move that's been seen.
+fn Session.keep(self) {
+  name = @kept_as else return
+  storage.save(name, @record) catch _ { Console.print("Couldn't save to {name}.") }
 }
 
 fn Session.finish(self) {

@@ -2,6 +2,7 @@
 import ./board { Board, Cell, Color, Column, Spot, lane_count, lane_names, length, speeds, worth }
 import ./capture { Marks }
 import ./game { Game, Refusal, headwaters }
+import ./record { Flaw }
 import ./river { River, Shift }
 
 const panel_width = 24
@@ -155,4 +156,15 @@ pub table explanation(refusal: Refusal) -> Str {
   :no_turns_left      => "All the rounds have been played."
   :too_far_downstream => "That's too far downstream. Patches are added in columns 1 to 5."
   :occupied           => "That cell is taken. Choose open water, shown as a period."
+}
+
+pub fn flaw(found: Flaw) -> Text {
+  match found {
+    :empty => "it's empty"
+    :bad_heading => "a record has to begin as in: river 7 black human brown medium"
+    :not_a_cell(move) => "move {move} isn't a cell, such as c3"
+    :illegal(move, :no_turns_left) => "move {move} comes after the last round"
+    :illegal(move, :too_far_downstream) => "move {move} is too far downstream"
+    :illegal(move, :occupied) => "move {move} is on a cell that's taken"
+  }
 }

@@ -1,0 +1,117 @@
+// These tests keep games in files, and take them up again.
+import server/scenarios { read_file, set_disk_fault, write_file }
+import ./machine { on_machine, printed_by, refusal_of }
+import ./replay { finished_record }
+
+const new_game: Str = embed "transcripts/new_game.txt"
+const finished: Str = embed "transcripts/finished.txt"
+const two_people = "river 7\nblack human\nbrown human\n"
+
+test "a new game prints as usual, and is kept after each move and undo" with scenarios {
+  on_machine(() => {
+    expect printed_by("--river 7 --brown human --game g.txt", "e5\na1\na3\ne1\nundo\nq\n")
+      == new_game
+    expect read_file("g.txt") == "{two_people}e5 a1\na3\n"
+  })
+}
+
+test "a game is kept from its start, with the river that was chosen for it" with scenarios {
+  on_machine(() => {
+    printed = printed_by("--game g.txt")
+    number = printed.cut_text("on river ").1?.cut('.').0 else panic("the river isn't named")
+    expect read_file("g.txt") == "river {number}\nblack human\nbrown medium\n"
+    expect printed_by("--game g.txt")
+      == printed.replace("medium.\n", "medium.\nTaken up after 0 moves.\n")
+  })
+}
+
+test "a finished game goes straight to its ending" with scenarios {
+  on_machine(() => {
+    write_file("done.txt", finished_record)
+    expect printed_by("--game done.txt") == finished
+    expect read_file("done.txt") == finished_record
+  })
+}
+
+test "the options replace the recorded players, in the file too" with scenarios {
+  on_machine(() => {
+    write_file("g.txt", "RIVER 7 black easy brown easy E5")
+    printed = printed_by("--game g.txt --river 7 --brown human")
+    expect printed.contains(
+      "Black (X): easy. Brown (O): human.\nTaken up after 1 move.\n\nRound 1 "
+    )
+    expect read_file("g.txt") == "river 7\nblack easy\nbrown human\ne5\n"
+
+    _ = printed_by("--game g.txt --black human", "undo\n")
+    expect read_file("g.txt") == two_people
+  })
+}
+
+test "the computer goes on from any move as if it had never been broken off" with scenarios {
+  count = each(0, 1, 2, 3, 14, 29, 30, 31)
+  on_machine(() => {
+    whole = printed_by("--river 5 --black easy --brown medium --game whole.txt")
+    record = read_file("whole.txt") else panic("the game wasn't kept")
+    words = record.words().list()
+    expect words.size == 6 + 32
+
+    write_file("part.txt", words[..6 + count].join(" "))
+    rest = printed_by("--game part.txt").lines()[3..].join("\n")
+    expect rest.count(" plays ") == 32 - count and whole.ends_with("\n{rest}\n")
+    expect read_file("part.txt") == record
+  })
+}
+
+test "a failed write is told before the move, and play goes on" with scenarios {
+  on_machine(() => {
+    write_file("g.txt", "{two_people}e5\n")
+    set_disk_fault(:full)
+    printed = printed_by("--game g.txt", "a1\nundo\n")
+    failed = "Couldn't save to g.txt.\n"
+    expect printed.contains("Taken up after 1 move.\n{failed}\nRound 1")
+    expect printed.contains("{failed}Brown plays a1.\n")
+    expect printed.contains("{failed}The move is taken back.\n")
+    expect printed.count(failed) == 3 and read_file("g.txt") == "{two_people}e5\n"
+  })
+}
+
+test "a file that can't be made doesn't stop a new game" with scenarios {
+  name = each("none/g.txt", "plain/g.txt")
+  on_machine(() => {
+    write_file("plain", "not a folder")
+    printed = printed_by("--river 7 --brown human --game {name}", "e5\n")
+    expect printed.count("Couldn't save to {name}.\n") == 2 and printed.contains("Black plays e5.")
+  })
+}
+
+test "a bad record is refused by name, and left alone" with scenarios {
+  (contents, reason) = each(
+    ("", "it's empty"),
+    ("Dear Ann,", "a record has to begin as in: river 7 black human brown medium"),
+    ("{two_people}e5 a1 z1", "move 3 isn't a cell, such as c3"),
+    ("{two_people}e5 e5", "move 2 is on a cell that's taken"),
+    ("{two_people}a6", "move 1 is too far downstream"),
+    ("{finished_record}c1", "move 33 comes after the last round"),
+  )
+
+  on_machine(() => {
+    write_file("bad.txt", contents)
+    expect refusal_of("--game bad.txt", 1) == "rivers: bad.txt: {reason}\n"
+    expect read_file("bad.txt") == contents
+  })
+}
+
+test "a file that can't be read isn't taken for a new game" with scenarios {
+  on_machine(() => {
+    write_file("games/g.txt", two_people)
+    expect refusal_of("--game games", 1).contains("games")
+  })
+}
+
+test "a river that isn't the record's is refused" with scenarios {
+  on_machine(() => {
+    write_file("g.txt", two_people)
+    _ = refusal_of("--game g.txt --river 8 --black easy", 2)
+    expect read_file("g.txt") == two_people
+  })
+}

@@ -1,0 +1,21 @@
+// Records in files. A file goes by the name that the player gave it.
+import io
+import system
+import ./record { Flaw, Record }
+
+pub data BadRecord { name: Text, flaw: Flaw }
+
+// Returns none if there's no such file.
+pub fn load(name: Str) -> Record? {
+  contents = io.read(path(name)) catch io.Error { reason: :missing | :not_folder, .. } {
+    return none
+  }
+
+  record.parse(contents.utf8_lossy()) catch flaw { fail BadRecord { name, flaw } }
+}
+
+// Whatever stops this, the file has the old record or the new one, and never a part.
+pub fn save(name: Str, kept: Record) { io.save(path(name), kept.text()) }
+
+// Only the player names a file, and it may be anywhere that they can write.
+fn path(name: Str) -> Path { system.any_path(name) }
