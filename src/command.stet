@@ -13,6 +13,7 @@ pub type Command =
   | preview(trial: Spot?, count: ShiftCount)
   | hint
   | undo
+  | save(name: Text)
   | board
   | help
   | quit
@@ -21,6 +22,7 @@ pub table Mistake | message: Str {
   unknown         | "Type a cell, such as c3, or help for the rules and commands."
   bad_trial       | "Name a cell to try, as in try c3, or try c3 6 to see six shifts."
   bad_count       | "A preview shows from 1 to 25 shifts, as in preview 6."
+  no_file         | "Name a file, as in save monday.txt."
 }
 
 pub fn parse(line: Str) -> Command {
@@ -29,6 +31,8 @@ pub fn parse(line: Str) -> Command {
     [] | ["board"] => :board
     ["hint"] => :hint
     ["undo" | "u"] => :undo
+    ["save"] => fail Mistake.no_file
+    ["save", ..] => :save(line.trim()["save".size..].trim())
     ["help" | "rules" | "?"] => :help
     ["quit" | "q"] => :quit
     ["preview" | "p"] => :preview(none, usual_shifts)

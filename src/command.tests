@@ -18,6 +18,11 @@ expect parse("p 25") == :preview(none, 25)
 expect parse("try b1") == :preview(Spot { lane: 1, column: 0 }, 3)
 expect parse("t b1 1") == :preview(Spot { lane: 1, column: 0 }, 1)
 
+expect parse("  SAVE\t Monday  Night.txt ") == :save("Monday  Night.txt")
+expect parse("save save") == :save("save")
+expect parse(each("save", " Save \t")) fails :no_file
+expect parse("saved.txt") fails :unknown
+
 test "a preview's arguments are checked" {
   expect parse(each("p 0", "p 26", "p -1", "p c3", "p 1 2", "try c3 0")) fails :bad_count
   expect parse(each("try", "try 3", "try f1", "try c3 1 2")) fails :bad_trial

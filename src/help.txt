@@ -19,6 +19,7 @@ preview [N]    show the next 3 shifts, or N, if nobody adds a patch (or p)
 try c3 [N]     the same, as if you had played c3 (or t)
 hint           ask the computer for a move
 undo           take back your last move, and any replies to it (or u)
+save FILE      keep the game in FILE from now on, if that name is free
 board          show the river again
 help           show this
 quit           leave the game (or q)

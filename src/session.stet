@@ -71,7 +71,7 @@ fn Session.take_human_turn(edit self, color: Color, edit input: io.Reader) -> Bo
     Console.print("{view.label(color)} to play, {view.turn_order(@record.game)}.")
     line = input.read_line() else return false
     {
-      match command.parse(line.utf8_lossy()) {
+      match command.parse(system.decode_file_name(line)) {
         :place(spot) => {
           @play(color, spot)
           return true
@@ -82,6 +82,7 @@ fn Session.take_human_turn(edit self, color: Color, edit input: io.Reader) -> Bo
         }
         :hint => Console.print("Try {@think(hint_depth).name()}.")
         :undo => if @undo() { return true }
+        :save(name) => @save(name)
         :board => @show_position()
         :help => Console.print(help)
         :quit => return false
@@ -123,8 +124,27 @@ fn Session.undo(edit self) -> Bool {
 // This comes before a move is announced, so that a kill can't lose a move that's been seen.
 fn Session.keep(self) {
   name = @kept_as else return
-  storage.save(name, @record) catch _ { Console.print("Couldn't save to {name}.") }
+  storage.save(name, @record) catch _ { report_unsaved(name) }
 }
+
+fn Session.save(edit self, name: Str) {
+  {
+    if @kept_as == name { storage.save(name, @record) } else { storage.save_new(name, @record) }
+  } catch error {
+    if error.reason == :exists {
+      Console.print("{name} already exists.")
+    } else {
+      report_unsaved(name)
+    }
+
+    return
+  }
+
+  @kept_as = name
+  Console.print("Saved to {name}.")
+}
+
+fn report_unsaved(name: Str) { Console.print("Couldn't save to {name}.") }
 
 fn Session.finish(self) {
   Console.print("\nThat was the last round. The river runs on until it's clear.")

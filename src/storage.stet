@@ -17,5 +17,8 @@ pub fn load(name: Str) -> Record? {
 // Whatever stops this, the file has the old record or the new one, and never a part.
 pub fn save(name: Str, kept: Record) { io.save(path(name), kept.text()) }
 
+// The same, but fails with `:exists` if the name is taken, even by a sitting that saves just then.
+pub fn save_new(name: Str, kept: Record) { io.save_new(path(name), kept.text()) }
+
 // Only the player names a file, and it may be anywhere that they can write.
 fn path(name: Str) -> Path { system.any_path(name) }
