@@ -29,3 +29,6 @@ Start with --game FILE to keep the game's record in FILE, after every move and
 undo. If FILE exists, its game is taken up, and undo reaches its moves too.
 --black and --brown replace its players. A record is plain text: its river and
 players, as in river 7 black human brown medium, and then the moves in order.
+
+Add --round N to take up only the rounds before N, and try another line. FILE is
+then left alone, and nothing is kept until you save.

@@ -5,13 +5,13 @@ import ./record { Flaw, Record }
 
 pub data BadRecord { name: Text, flaw: Flaw }
 
-// Returns none if there's no such file.
-pub fn load(name: Str) -> Record? {
-  contents = io.read(path(name)) catch io.Error { reason: :missing | :not_folder, .. } {
-    return none
-  }
+pub fn load(name: Str) -> Record {
+  text = io.read(path(name)).utf8_lossy()
+  record.parse(text) catch flaw { fail BadRecord { name, flaw } }
+}
 
-  record.parse(contents.utf8_lossy()) catch flaw { fail BadRecord { name, flaw } }
+pub fn load_if_present(name: Str) -> Record? {
+  load(name) catch io.Error { reason: :missing | :not_folder, .. } { return none }
 }
 
 // Whatever stops this, the file has the old record or the new one, and never a part.
