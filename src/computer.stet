@@ -27,6 +27,12 @@ pub fn choose(now: Game, depth: Depth, seed: Int) -> Spot {
   best
 }
 
+// The margin that a move lets its player force, looking `depth` turns ahead, counting that move.
+pub fn value(now: Game, spot: Spot, depth: Depth) -> Int {
+  player = now.to_move() else panic("the game is over")
+  search(after(now, spot), player, depth - 1, -unbounded, unbounded)
+}
+
 // The margin that `player` can force, by alpha-beta search. A result that isn't strictly between
 // `floor` and `ceiling` is only a bound. Turns don't simply alternate, so each step asks who moves.
 fn search(now: Game, player: Color, depth: Int, floor: Int, ceiling: Int) -> Int {

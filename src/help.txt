@@ -32,3 +32,9 @@ players, as in river 7 black human brown medium, and then the moves in order.
 
 Add --round N to take up only the rounds before N, and try another line. FILE is
 then left alone, and nothing is kept until you save.
+
+REVIEWING A GAME
+Start with --review FILE to see which moves of a record gave points away, and
+what was better. A move's cost is how much less of a margin it can force than
+the best move, as far ahead as the judge looks. The judge is hard, unless you
+add --judge easy, medium or expert. A review reads no input and writes no file.

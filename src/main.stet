@@ -1,12 +1,14 @@
 // rivers [--black PLAYER] [--brown PLAYER] [--river NUMBER] [--game FILE [--round N]]
+// rivers --review FILE [--judge LEVEL]
 //
-// Plays one game, reading a command from each line of standard input.
+// Plays one game, reading a command from each line of standard input, or judges a game's record.
 import cli
 import io
 import system
 import ./game { round_count }
 import ./player { Player }
 import ./record { Record }
+import ./review
 import ./session
 import ./storage { BadRecord }
 import ./view
@@ -15,26 +17,35 @@ type Round = Int where 1 <= it <= round_count
 
 // Where Two Rivers Meet: a surrounding game on a board whose rows flow at different speeds.
 data Options {
-  black: Player?,   // who plays Black, which moves first (default: as recorded, or human)
-  brown: Player?,   // who plays Brown (default: as recorded, or medium)
-  river: Int?,      // which river to play on, as each number has its own driftwood (default: any)
-  game: cli.File?,  // keep the game's record in FILE, and take up the game that's there, if any
-  round: Round?,    // take up only the rounds before N, from 1 to 16, and leave FILE alone
-} where round is none or game is not none, "--round needs --game"
+  black: Player?,     // who plays Black, which moves first (default: as recorded, or human)
+  brown: Player?,     // who plays Brown (default: as recorded, or medium)
+  river: Int?,        // which river to play on, as each number has its own driftwood (default: any)
+  game: cli.File?,    // keep the game's record in FILE, and take up the game that's there, if any
+  round: Round?,      // take up only the rounds before N, and leave --game's FILE alone
+  review: cli.File?,  // don't play, but tell what each move of the record in FILE gave away
+  judge: Player?,     // which computer level judges the review, so not human (default: hard)
+}
+  where round is none or game is not none, "--round needs --game",
+    judge is none or review is not none, "--judge needs --review",
+    judge != :human, "--judge has to be a computer level",
+    review is none or (black, brown, river, game, round) is (none, none, none, none, none),
+    "--review takes no option but --judge"
 
 Options is cli.Cli {
   black as "--black",
   brown as "--brown",
   river as "--river NUMBER",
   game as "--game FILE",
-  round as "--round N"
+  round as "--round N",
+  review as "--review FILE",
+  judge as "--judge LEVEL"
 }
 
 // A river that's chosen at random gets a number that's short enough to note down.
 const random_rivers = 99_999
 
 fn main() -> u8 {
-  play(cli.read<Options>("rivers")) catch e {
+  run(cli.read<Options>("rivers")) catch e {
     return match e {
       cli.Error(error) => cli.report(error)
       io.Error(error) => io.report(1, "rivers: {error}")
@@ -44,6 +55,12 @@ fn main() -> u8 {
   }
 
   0
+}
+
+fn run(options: Options) {
+  file = options.review else return play(options)
+  depth = (options.judge else :hard).depth else panic("a human judge was accepted")
+  review.run(storage.load(file.text()), depth)
 }
 
 fn play(options: Options) {

@@ -1,0 +1,75 @@
+import server/scenarios { read_file, write_file }
+import ./machine { on_machine, printed_by, refusal_of }
+import ./replay { finished_record }
+
+test "a review names each costly move, and the earliest of the costliest" with scenarios {
+  on_machine(() => {
+    write_file("done.txt", finished_record)
+    expect printed_by("--review done.txt") == """
+      Round 1: Brown's a1 cost 1. Better was a5.
+      Round 3: Black's e2 cost 2. Better was d5.
+      Round 4: Black's d2 cost 1. Better was d5.
+      Round 5: Black's e1 cost 2. Better was c3.
+      Round 9: Black's e2 cost 3. Better was e1.
+      Round 9: Brown's b1 cost 2. Better was b5.
+      Round 11: Brown's a1 cost 1. Better was d1.
+      Round 12: Brown's a1 cost 5. Better was b3.
+      Round 15: Black's e1 cost 3. Better was d4.
+      Round 15: Brown's a5 cost 2. Better was a4.
+      Black gave away 11, most in round 9.
+      Brown gave away 11, most in round 12.
+
+      """
+  })
+}
+
+test "another level can judge an unfinished game, which is left as it was" with scenarios {
+  untidy = "River 7\r\nblack  human brown HARD\r\n\r\nE5\te4 a3"
+  on_machine(() => {
+    write_file("short.txt", untidy)
+    expect printed_by("--review short.txt --judge expert") == """
+      Round 2: Brown's a3 cost 3. Better was a5.
+      Black gave nothing away.
+      Brown gave away 3, most in round 2.
+
+      """
+    expect read_file("short.txt") == untidy
+  })
+}
+
+const faultless = "Black gave nothing away.\nBrown gave nothing away.\n"
+
+test "a game with no moves has no faults" with scenarios {
+  on_machine(() => {
+    write_file("g.txt", "river 7 black human brown human")
+    expect printed_by("--review g.txt") == faultless
+  })
+}
+
+test "a level never faults its own moves" with scenarios {
+  level = each("easy", "medium", "hard")
+  on_machine(() => {
+    _ = printed_by("--river 4 --black {level} --brown {level} --game g.txt")
+    expect printed_by("--review g.txt --judge {level}") == faultless
+  })
+}
+
+test "a review needs a sound record" with scenarios {
+  on_machine(() => {
+    expect refusal_of("--review gone.txt", 1).contains("gone.txt")
+    write_file("long.txt", "{finished_record}c1")
+    expect refusal_of("--review long.txt", 1).contains("long.txt: move 33 ")
+  })
+}
+
+test "a review takes no option but a judge, which has to be a level" with scenarios {
+  other = each("--black human", "--brown medium", "--river 7", "--game new.txt", "--round 1")
+  on_machine(() => {
+    write_file("g.txt", finished_record)
+    for arguments in ["--review g.txt {other}", "--review g.txt --judge human", "--judge hard"] {
+      _ = refusal_of(arguments, 2)
+    }
+
+    expect read_file("new.txt") is none
+  })
+}
