@@ -1,9 +1,11 @@
 // These tests run the real main on a simulated machine.
-import server/scenarios { run_command }
+import random
+import server/scenarios { read_file, run_command }
 import ./board
 import ./computer
 import ./game { Game }
-import ./model_session { Sitting }
+import ./machine { on_machine, printed_by }
+import ./model_session { Sitting, file_names }
 import ./player { Player }
 import ./replay { black_wins }
 import ./view
@@ -182,10 +184,11 @@ test "a hint is the hard level's move, and isn't played" with scenarios {
   expect transcript("{river} --black hard --brown human", "").contains("Black plays {cell[..3]}")
 }
 
-fn expect_printed_as_modeled(sitting: Sitting) {
+fn expect_as_modeled(sitting: Sitting, options: Str = "") {
   [black, brown] = sitting.players
-  arguments = "--river {sitting.river_number} --black {black} --brown {brown}"
-  expect transcript(arguments, sitting.typed) == sitting.printed
+  arguments = "--river {sitting.river_number} --black {black} --brown {brown} {options}"
+  expect printed_by(arguments, sitting.typed) == sitting.printed
+  for name in file_names { expect read_file(name) == sitting.files.get(name) }
 }
 
 const pairings = [["human", "human"], ["human", "easy"], ["medium", "human"], ["easy", "medium"]]
@@ -193,7 +196,7 @@ const pairings = [["human", "human"], ["human", "easy"], ["medium", "human"], ["
 test "all that a sitting prints is what the model says" (number: Int, seed: Int, line_count: u8)
     with scenarios {
   players = pairings[seed.floor_mod(pairings.size)]
-  expect_printed_as_modeled(Sitting(number, players, seed, line_count))
+  on_machine(() => expect_as_modeled(Sitting(number, players, seed, line_count)))
 }
 
 // A generated sitting may stop early, so these make sure that whole games are compared too.
@@ -201,5 +204,24 @@ test "all that a whole game prints is what the model says" with scenarios {
   number = each(1..=3)
   sitting = Sitting(number, each(pairings), seed: number, line_count: 1000)
   expect sitting.moves.size == 32 and sitting.printed.contains(" loses ")
-  expect_printed_as_modeled(sitting)
+  on_machine(() => expect_as_modeled(sitting))
+}
+
+test "a game that's taken up prints and keeps what the model says" (
+  number: Int,
+  seed: Int,
+  line_counts: [u8; 2],
+) with scenarios {
+  var rng = random.new(seed)
+  first =
+    Sitting(number, pairings[rng.below(pairings.size)], seed, line_counts[0], kept_as: "g.txt")
+  reached = min(first.moves.size / 2 + 1, 16)
+  round: Int? = if rng.below(2) == 0 { 1 + rng.below(reached) } else { none }
+  later = first.taken_up(pairings[rng.below(pairings.size)], round, rng.below(1000), line_counts[1])
+
+  name = first.kept_as else panic("the game wasn't kept")
+  on_machine(() => {
+    expect_as_modeled(first, "--game g.txt")
+    expect_as_modeled(later, "--game '{name}' {round.map(n => "--round {n}") else ""}")
+  })
 }

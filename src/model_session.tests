@@ -26,13 +26,62 @@ pub data Sitting {
   moves: List<Move> = [],
   typed: Text = "",
   printed: Text = "",
+  kept_as: Text? = none,
+  files: Map<Text, Text> = Map(),
 }
 
+// The names that people save under.
+pub const file_names = ["g.txt", "G.txt", "Monday Night.txt"]
+
 // A sitting in which the people type at most `line_count` lines.
-pub fn Sitting.new(river_number: Int, players: [Str; 2], seed: Int, line_count: Int) -> Sitting {
-  var sitting = Sitting { river_number, players }, rng = random.new(seed), lines_left = line_count
-  sitting.say("Where Two Rivers Meet, on river {river_number}. Type help for the rules.")
-  sitting.say("Black (X): {players[0]}. Brown (O): {players[1]}.")
+pub fn Sitting.new(
+  river_number: Int,
+  players: [Str; 2],
+  seed: Int,
+  line_count: Int,
+  kept_as: Str? = none,
+) -> Sitting {
+  var sitting = Sitting { river_number, players, kept_as }
+  sitting.greet()
+  played_on(sitting, seed, line_count)
+}
+
+// A later sitting, which takes up the game that this one kept, or just its rounds before `round`.
+pub fn Sitting.taken_up(
+  self,
+  players: [Str; 2],
+  round: Int?,
+  seed: Int,
+  line_count: Int,
+) -> Sitting {
+  var later = Sitting { river_number: @river_number, players, files: @files }
+  if round is none { later.kept_as = @kept_as }
+  for move in @moves {
+    now = later.replayed()
+    if now.shifts + 1 == round { break }
+    later.moves.push(Move { spot: move.spot, is_by_person: players[now.side_to_move()] == "human" })
+  }
+
+  later.greet()
+  later.say(
+    if later.moves.size == 1 {
+      "Taken up after 1 move."
+    } else {
+      "Taken up after {later.moves.size} moves."
+    }
+  )
+  played_on(later, seed, line_count)
+}
+
+fn Sitting.greet(edit self) {
+  @say("Where Two Rivers Meet, on river {@river_number}. Type help for the rules.")
+  @say("Black (X): {@players[0]}. Brown (O): {@players[1]}.")
+}
+
+fn played_on(take sitting: Sitting, seed: Int, line_count: Int) -> Sitting {
+  var rng = random.new(seed), lines_left = line_count
+  players = sitting.players
+  sitting.keep()
 
   var is_new_turn = true
   while sitting.moves.size < 32 {
@@ -68,7 +117,7 @@ fn Sitting.type_any_line(edit self, now: Model, edit rng: random.Rng) {
   spot = Spot { lane: rng.below(5), column: rng.below(6) }
   name = cell_name(spot.lane, spot.column)
   count = if rng.below(8) == 0 { 1 + rng.below(25) } else { 1 + rng.below(4) }
-  match rng.below(40) {
+  match rng.below(43) {
     0 => @answer("board", model_view.position(now))
     1 => @answer("", model_view.position(now))
     2 => @answer("help", "{help}\n")
@@ -79,6 +128,8 @@ fn Sitting.type_any_line(edit self, now: Model, edit rng: random.Rng) {
     7 => @answer("try {name}", refusal(now, spot) else tried(now, spot, 3))
     8 => @answer("try {name} {count}", refusal(now, spot) else tried(now, spot, count))
     9..=12 => @undo()
+    13 => @answer("save", "Name a file, as in save monday.txt.\n")
+    14 | 15 => @save(file_names[rng.below(file_names.size)])
     else => {
       @answer(name, refusal(now, spot) else "")
       if now.allows(spot.lane, spot.column) { @play(Move { spot, is_by_person: true }) }
@@ -110,15 +161,38 @@ fn Sitting.play(edit self, move: Move) {
   }
 
   @moves.push(move)
+  @keep()
 }
 
 fn Sitting.undo(edit self) {
   if @moves.find_last_where(move => move.is_by_person) is some(at) {
     @moves.truncate(at)
+    @keep()
     @answer("undo", "The move is taken back.\n")
   } else {
     @answer("undo", "There's no move to take back.\n")
   }
+}
+
+fn Sitting.save(edit self, name: Str) {
+  if @files.has(name) and @kept_as != name {
+    @answer("save {name}", "{name} already exists.\n")
+  } else {
+    @kept_as = name
+    @keep()
+    @answer("save {name}", "Saved to {name}.\n")
+  }
+}
+
+fn Sitting.keep(edit self) {
+  name = @kept_as else return
+  var text = "river {@river_number}\nblack {@players[0]}\nbrown {@players[1]}\n"
+  for at, move in @moves {
+    text += cell_name(move.spot.lane, move.spot.column)
+    text += if at % 2 == 1 or at == @moves.size - 1 { "\n" } else { " " }
+  }
+
+  @files[name] = text
 }
 
 fn Sitting.replayed(self) -> Model {
