@@ -29,6 +29,16 @@ test "pruning never costs the best move" {
   expect plain_margin(chosen, player, depth - 1) == plain_margin(now, player, depth)
 }
 
+test "every move's value is exact, and not only the best one's" {
+  turns = each(0, 5, 10, 15, 29, 30, 31)
+  depth = each(1..=4)
+  now = random_position(turns + depth, turns)
+  player = now.to_move() else panic("the game is over")
+  for spot in now.moves() {
+    expect value(now, spot, depth) == plain_margin(after(now, spot), player, depth - 1)
+  }
+}
+
 fn searched_margin(now: Game, player: Color, depth: Int) -> Int {
   search(now, player, depth, -unbounded, unbounded)
 }

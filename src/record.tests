@@ -1,5 +1,4 @@
-import random
-import ./replay { black_wins, game_after, record_after }
+import ./replay { black_wins, game_after, random_record, record_after }
 
 test "a record's first moves lead where they led before" {
   count = each(0..=32)
@@ -37,11 +36,8 @@ expect record_after(7, "e5 a1 a3").text() == "{heading}e5 a1\na3\n"
 expect record_after(7, "e5 a1 a3 e1").text() == "{heading}e5 a1\na3 e1\n"
 
 test "what's written is read back the same" (number: Int, black: Player, brown: Player, count: u8) {
-  var record = Record(number, black, brown), rng = random.new(number)
-  for _ in 0..count % 33 {
-    _ = record.play(rng.choice(record.game.moves()) else panic("no moves"))
-  }
-
+  var record = random_record(number, count % 33)
+  (record.black, record.brown) = (black, brown)
   expect parse(record.text()) == record
 }
 

@@ -1,4 +1,5 @@
 // Lets tests reach a position by listing the moves that lead to it.
+import random
 import ./command
 import ./game { Game }
 import ./record { Record }
@@ -55,3 +56,13 @@ pub const finished_record = """
   d2 a5
 
   """
+
+// The record of `count` moves that two people chose at random.
+pub fn random_record(river_number: Int, count: Int) -> Record {
+  var record = Record(river_number, :human, :human), rng = random.new(river_number)
+  for _ in 0..count {
+    _ = record.play(rng.choice(record.game.moves()) else panic("no moves"))
+  }
+
+  record
+}

@@ -1,6 +1,7 @@
 import server/scenarios { read_file, write_file }
 import ./machine { on_machine, printed_by, refusal_of }
-import ./replay { finished_record }
+import ./model_review
+import ./replay { black_wins, finished_record, random_record, record_after }
 
 test "a review names each costly move, and the earliest of the costliest" with scenarios {
   on_machine(() => {
@@ -52,6 +53,21 @@ test "a level never faults its own moves" with scenarios {
     _ = printed_by("--river 4 --black {level} --brown {level} --game g.txt")
     expect printed_by("--review g.txt --judge {level}") == faultless
   })
+}
+
+fn expect_as_modeled(game: Record, level: Str, depth: Int) {
+  on_machine(() => {
+    write_file("g.txt", game.text())
+    expect printed_by("--review g.txt --judge {level}") == model_review.review(game, depth)
+  })
+}
+
+test "easy's review of any game is what the model says" (number: Int, count: u8) with scenarios {
+  expect_as_modeled(random_record(number, count % 33), "easy", 1)
+}
+
+test "medium's review of a whole game is what the model says" with scenarios {
+  expect_as_modeled(each(record_after(3, black_wins), random_record(1, 32)), "medium", 2)
 }
 
 test "a review needs a sound record" with scenarios {
