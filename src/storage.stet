@@ -18,7 +18,15 @@ pub fn load_if_present(name: Str) -> Record? {
 pub fn save(name: Str, kept: Record) { io.save(path(name), kept.text()) }
 
 // The same, but fails with `:exists` if the name is taken, even by a sitting that saves just then.
-pub fn save_new(name: Str, kept: Record) { io.save_new(path(name), kept.text()) }
+pub fn save_new(name: Str, kept: Record) {
+  (file, text) = (path(name), kept.text())
+  if io.exists(file) { fail io.error(file, :exists) }
+  io.save_new(file, text) catch error {
+    // A disk can fail after the file has its name, and a failed save has to change nothing.
+    if error.reason != :exists and io.read(file) == text.bytes { io.remove(file) }
+    fail error
+  }
+}
 
 // Only the player names a file, and it may be anywhere that they can write.
 fn path(name: Str) -> Path { system.any_path(name) }
