@@ -1,0 +1,40 @@
+#!/bin/sh
+# Runs the built program, $PROGRAM, on real files: a kill, the deepest review, and odd names.
+set -eu
+
+# Without --game or save, nothing is written.
+printf 'c3\nundo\nq\n' | "$PROGRAM" --river 1 > /dev/null
+test "$(ls -A)" = ''
+
+# A game that's killed after five moves have been seen has them all, and ends as an unbroken one.
+"$PROGRAM" --river 7 --black expert --brown expert --game whole.txt < /dev/null > whole.out &
+mkfifo shown
+"$PROGRAM" --river 7 --black expert --brown expert --game killed.txt < /dev/null > shown &
+victim=$!
+exec 3< shown
+seen=0
+while [ "$seen" -lt 5 ] && read -r line <&3; do
+  case $line in *' plays '*) seen=$((seen + 1)) ;; esac
+done
+kill -KILL "$victim"
+seen=$((seen + $(grep -c ' plays ' <&3 || true)))
+wait
+test "$(wc -w < killed.txt)" -ge $((6 + seen))
+"$PROGRAM" --game killed.txt < /dev/null > killed.out
+cmp whole.txt killed.txt
+test "$(tail -n 3 killed.out)" = "$(tail -n 3 whole.out)"
+
+# The deepest review, of a whole game. Its input can't be read, which it never notices.
+"$PROGRAM" --review whole.txt --judge expert < . > out
+printf 'Black gave nothing away.\nBrown gave nothing away.\n' | cmp - out
+
+# A name may lead anywhere, and needn't be text.
+mkdir below
+odd=$(printf 'caf\351')
+(cd below && printf 'save ../up.txt\nsave %s\n' "$PWD/$odd" | "$PROGRAM" --river 7 > /dev/null)
+cmp up.txt "below/$odd"
+"$PROGRAM" --game "below/$odd" < /dev/null | grep -qF 'Taken up after 0 moves.'
+
+# A record may have any amount of white space.
+{ cat up.txt; head -c 10000000 /dev/zero | tr '\0' '\n'; echo e5; } > long.txt
+"$PROGRAM" --game long.txt --brown human < /dev/null | grep -qF 'Taken up after 1 move.'
