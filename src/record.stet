@@ -14,6 +14,9 @@ pub type Record {
   pub readonly moves: List<Spot>,
   pub readonly game: Game,
 }
+  // A game depends on nothing but its river and its moves, however it was reached.
+  claim @game == replayed(@river_number, @moves)
+  claim @game.turns == @moves.size
 
 // Why a text isn't a record. Moves are numbered from 1.
 pub type Flaw = empty | bad_heading | not_a_cell(move: Int) | illegal(move: Int, why: Refusal)
@@ -28,6 +31,10 @@ pub fn Record.player(self, color: Color) -> Player {
 
 // Plays a move and notes it down. Returns the shift, if that ends the round.
 pub fn Record.play(edit self, spot: Spot) -> Shift? {
+  claim succeeds == (old @game).allows(spot)
+  claim @moves == if succeeds { old @moves + [spot] } else { old @moves }
+  claim @river_number == old @river_number and @black == old @black and @brown == old @brown
+
   ending = @game.play(spot)
   @moves.push(spot)
   ending
@@ -36,6 +43,8 @@ pub fn Record.play(edit self, spot: Spot) -> Shift? {
 // The record as it was after `count` moves.
 pub fn Record.first_moves(self, count: Size) -> Record {
   require count <= @moves.size
+  claim result.moves == @moves[..count]
+  claim result.river_number == @river_number and result.black == @black and result.brown == @brown
 
   var earlier = Record(@river_number, @black, @brown)
   for spot in @moves[..count] {
@@ -82,4 +91,14 @@ const heading_words = 6
 fn parse_heading(words: [Str]) -> Record? {
   ["river", number, "black", black, "brown", brown, ..] = words else return none
   Record(try number.to_int(), try Player.from_name(black), try Player.from_name(brown))
+}
+
+pub spec fn replayed(river_number: Int, moves: [Spot]) -> Game {
+  last = moves.last() else return Game(river_number)
+  with_move(replayed(river_number, moves[..moves.size - 1]), last)
+}
+
+fn with_move(take now: Game, spot: Spot) -> Game {
+  _ = now.play(spot) catch _ { return now }
+  now
 }
