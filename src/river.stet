@@ -18,6 +18,9 @@ pub type River {
   // Every patch placed is scored, absorbed or still in the river, and is counted only once.
   claim @black.placed == @black.scored + @black.absorbed + patch_count(@cells, :black)
   claim @brown.placed == @brown.scored + @brown.absorbed + patch_count(@cells, :brown)
+  // No patch is worth more than 5 points, which puts a limit on the margins that a search can meet.
+  claim @black.absorbed >= 0 and 0 <= @black.points <= 5 * @black.scored
+  claim @brown.absorbed >= 0 and 0 <= @brown.points <= 5 * @brown.scored
 
 // What a shift did: where the lanes came to rest, which of those patches were then absorbed, and
 // how many points went out by the mouth.
@@ -163,6 +166,7 @@ pub fn River.preview(self, count: Size) -> List<Shift> {
 pub fn River.run_out(take self) -> River {
   claim terminates
   claim result.is_clear() and result.shifts <= old @shifts + length
+  claim result.black.placed == old @black.placed and result.brown.placed == old @brown.placed
 
   // Nothing happens to the river but shifts, and they stop as soon as it's clear.
   claim result.shifts >= old @shifts and result == (old self).after(result.shifts - old @shifts)
