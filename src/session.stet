@@ -26,6 +26,10 @@ pub fn run(take record: Record, kept_as: Str? = none, is_taken_up: Bool = false)
     after Console.print(_) returned _ { Stdout.flush called }
   }
 
+  // Nothing else announces a move, or writes a file.
+  claim never uses announce except [Session.play]
+  claim never uses files except [files.read, Session.keep, Session.save]
+
   Console.print("Where Two Rivers Meet, on river {record.river_number}. Type help for the rules.")
   Console.print(
     "{view.label(:black)}: {record.black.name}. {view.label(:brown)}: {record.brown.name}."
@@ -103,8 +107,21 @@ fn Session.show_position(self) {
 }
 
 fn Session.play(edit self, color: Color, spot: Spot) {
+  // A move isn't shown until it's in the file, or the player has been told that saving failed.
+  claim before announce(_, _, _) {
+    if old @kept_as is some(name) {
+      report_unsaved(name) called or any storage.save(file, kept) returned _ {
+        file == name and kept.moves == old @record.moves + [spot]
+      }
+    }
+  }
+
   ending = @record.play(spot)
   @keep()
+  announce(color, spot, ending)
+}
+
+fn announce(color: Color, spot: Spot, ending: Shift?) {
   Console.print("{color.title} plays {spot.name()}.")
   if ending is some(shift) { report(shift) }
 }
@@ -123,11 +140,24 @@ fn Session.undo(edit self) -> Bool {
 
 // This comes before a move is announced, so that a kill can't lose a move that's been seen.
 fn Session.keep(self) {
+  claim before storage.save(name, _) { @kept_as == name }
+
   name = @kept_as else return
   storage.save(name, @record) catch _ { report_unsaved(name) }
 }
 
 fn Session.save(edit self, name: Str) {
+  // It only replaces the file that the game is kept under, and only moves to one that it wrote.
+  claim before storage.save(replaced, _) { old @kept_as == replaced }
+  claim @kept_as
+    == if storage.save(name) returned _ or storage.save_new(name) returned _ {
+      name
+    } else {
+      old @kept_as
+    }
+
+  claim @record == old @record
+
   {
     if @kept_as == name { storage.save(name, @record) } else { storage.save_new(name, @record) }
   } catch error {
