@@ -176,6 +176,8 @@ pub fn River.run_out(take self) -> River {
   while not @is_clear() {
     invariant is_clear_before(@cells, @shifts - old @shifts) and @shifts <= latest
     decreases latest - @shifts
+
+    // So far it has only shifted, and it wasn't clear any sooner.
     invariant @shifts >= old @shifts and self == (old self).after(@shifts - old @shifts)
     invariant every count in 0..@shifts - old @shifts { not (old self).after(count).is_clear() }
 
