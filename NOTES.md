@@ -32,3 +32,4 @@
 - A record has reached a round once all the rounds before it are complete, even if it has no move in that round.
 - A word among a record's moves that isn't a cell is refused with its number, as an illegal move is.
 - Options that don't go together are refused before the file is read. A bad record is refused before its river or its round is compared.
+- A kill during a write may leave a hidden temporary file beside the record. The next save removes it.

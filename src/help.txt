@@ -33,6 +33,9 @@ players, as in river 7 black human brown medium, and then the moves in order.
 Add --round N to take up only the rounds before N, and try another line. FILE is
 then left alone, and nothing is kept until you save.
 
+Without --game or save, nothing is written. If a write fails, you're told so and
+play goes on. A record that's damaged or has an illegal move is refused.
+
 REVIEWING A GAME
 Start with --review FILE to see which moves of a record gave points away, and
 what was better. A move's cost is how much less of a margin it can force than
