@@ -11,8 +11,8 @@ fn plain_margin(now: Game, player: Color, depth: Int) -> Int {
   (if now.to_move() == player { margins.max() } else { margins.min() }) else panic("no moves")
 }
 
-fn random_position(number: Int, turns: Int) -> Game {
-  var now = Game(number), rng = random.new(number)
+fn random_position(number: Int, turns: Int, rounds: game.Round = 16) -> Game {
+  var now = Game(number, rounds), rng = random.new(number)
   for _ in 0..turns {
     now = after(now, rng.choice(now.moves()) else panic("no moves"))
   }
@@ -37,6 +37,19 @@ test "every move's value is exact, and not only the best one's" {
   for spot in now.moves() {
     expect value(now, spot, depth) == plain_margin(after(now, spot), player, depth - 1)
   }
+}
+
+// The lines are tried in a full game, so that only their depth says where the short one ends.
+test "near the end of a short game, no level counts on a turn that won't come" {
+  (rounds, turns_left, depth) = (each(2, 3, 15), each(1..=3), each(1, 2, 4, 6))
+  turns = 2 * rounds - turns_left
+  (short, full) = (random_position(15, turns, rounds), random_position(15, turns))
+  expect short.river == full.river
+
+  player = full.to_move() else panic("the game is over")
+  seen = min(depth, turns_left)
+  chosen = after(full, choose(short, depth, 0))
+  expect plain_margin(chosen, player, seen - 1) == plain_margin(full, player, seen)
 }
 
 fn searched_margin(now: Game, player: Color, depth: Int) -> Int {

@@ -2,45 +2,48 @@
 import ./board { Color, Spot, lane_count, length, speeds }
 import ./river { River, Shift, Tally, has_room, is_clear_before }
 
-pub const round_count = 16
-pub const turn_count = 2 * round_count
+// A game has this many rounds, unless the players choose fewer.
+pub const most_rounds = 16
 
 // Patches are added in this many columns at the upstream end, so each has to survive a journey.
 pub const headwaters = 5
 
-pub type Turn = Int where 0 <= it <= turn_count
+pub type Round = Int where 1 <= it <= most_rounds
+pub type Turn = Int where 0 <= it <= 2 * most_rounds
 pub type Refusal = no_turns_left | too_far_downstream | occupied
 
-// `turns` counts the turns that have been taken.
-pub type Game { pub readonly river: River, pub readonly turns: Turn }
+// `rounds` is the game's length, and `turns` counts the turns that have been taken.
+pub type Game { pub readonly river: River, pub readonly rounds: Round, pub readonly turns: Turn }
+  claim @turns <= 2 * @rounds
   // Each player adds exactly one patch a round.
   claim @river.black.placed + @river.brown.placed == @turns
   claim @river.black.placed == @turns / 2 + Int(@turns % 4 == 1)
   // The river has shifted once for each round that's been played, until it runs on after the last.
-  claim if @turns < turn_count { @river.shifts == @turns / 2 } else { @river.shifts >= round_count }
+  claim if @turns < 2 * @rounds { @river.shifts == @turns / 2 } else { @river.shifts >= @rounds }
   // From the last round on, each shift clears another column, so the game comes to an end.
-  claim if @turns == turn_count {
-    is_clear_before(@river.cells, @river.shifts - round_count + 1)
-      and @river.shifts < round_count + length
+  claim if @turns == 2 * @rounds {
+    is_clear_before(@river.cells, @river.shifts - @rounds + 1) and @river.shifts < @rounds + length
   }
   claim @river.shifts <= 25
   // There's room for the round's remaining patches, since lanes 1 and 3 bring in fresh water.
-  claim @turns == turn_count
+  claim @turns == 2 * @rounds
     or Int(has_room(@river.cells[1])) + Int(has_room(@river.cells[3])) >= 2 - @turns % 2
 
-pub fn Game.new(river_number: Int) -> Game {
-  claim result.turns == 0 and result.river == River(river_number)
+pub fn Game.new(river_number: Int, rounds: Round = most_rounds) -> Game {
+  claim result.turns == 0 and result.rounds == rounds and result.river == River(river_number)
 
-  Game { river: River(river_number), turns: 0 }
+  Game { river: River(river_number), rounds, turns: 0 }
 }
+
+// Whether every patch has been added. The river may still have to run clear.
+fn Game.is_played_out(self) -> Bool { @turns == 2 * @rounds }
 
 // The round that the next turn belongs to, counting from 1.
 pub fn Game.round(self) -> Int { @turns / 2 + 1 }
 
 // Playing last before a shift is an advantage, so the lead alternates: Black, Brown, Brown, Black.
 pub fn Game.to_move(self) -> Color? {
-  claim (result is none)
-    == (@river.black.placed == round_count and @river.brown.placed == round_count)
+  claim (result is none) == (@river.black.placed == @rounds and @river.brown.placed == @rounds)
 
   // Whoever has yet to add this round's patch moves. If both have, Black leads the odd rounds.
   claim if result is some(color) {
@@ -52,14 +55,14 @@ pub fn Game.to_move(self) -> Color? {
       }
   }
 
-  if @turns == turn_count { return none }
+  if @is_played_out() { return none }
   if @turns % 4 is 0 | 3 { :black } else { :brown }
 }
 
 pub fn Game.refusal(self, spot: Spot) -> Refusal? {
   claim (result is none) == @allows(spot)
 
-  if @turns == turn_count { return :no_turns_left }
+  if @is_played_out() { return :no_turns_left }
   if spot.column >= headwaters { return :too_far_downstream }
   if @river.cells[spot.lane][spot.column] != :water { return :occupied }
   none
@@ -67,7 +70,7 @@ pub fn Game.refusal(self, spot: Spot) -> Refusal? {
 
 pub fn Game.moves(self) -> List<Spot> {
   claim every spot: Spot { result.has(spot) == @allows(spot) }
-  claim result.is_empty() == (@turns == turn_count)
+  claim result.is_empty() == (@turns == 2 * @rounds)
 
   var spots = List<Spot>()
   for lane in 0..lane_count {
@@ -87,7 +90,7 @@ pub fn Game.moves(self) -> List<Spot> {
   }
 
   // Lanes 1 and 3 are where there's always room.
-  prove @turns == turn_count
+  prove @is_played_out()
     or spots.has(Spot { lane: 1, column: 0 })
     or spots.has(Spot { lane: 1, column: 1 })
     or spots.has(Spot { lane: 3, column: 0 })
@@ -100,6 +103,7 @@ pub fn Game.moves(self) -> List<Spot> {
 pub fn Game.play(edit self, spot: Spot) -> Shift? {
   claim succeeds == (old self).allows(spot)
   claim if fails { identical(self, old self) }
+  claim @rounds == old @rounds
 
   // The patch has the player's color, and starts where they put it.
   claim if succeeds and (old self).to_move() is some(color) {
@@ -163,8 +167,8 @@ pub fn Game.trial(self, spot: Spot) -> River {
 
 // After the last round, the river runs on until it's clear. Returns the next of those shifts.
 pub fn Game.run_on(edit self) -> Shift? {
-  require @turns == turn_count
-  claim @turns == old @turns
+  require @turns == 2 * @rounds
+  claim @turns == old @turns and @rounds == old @rounds
   claim (result is none) == (old @river).is_clear()
 
   // Nothing happens to the river but the shift that's returned.
@@ -187,5 +191,5 @@ pub fn Game.leader(self) -> Color? {
 
 // The limits are spelled out as README.md has them, so that a slip in a constant breaks a proof.
 pub spec fn Game.allows(self, spot: Spot) -> Bool {
-  @turns < 2 * 16 and spot.column < 5 and @river.cells[spot.lane][spot.column] == :water
+  @turns < 2 * @rounds and spot.column < 5 and @river.cells[spot.lane][spot.column] == :water
 }

@@ -37,10 +37,11 @@ test "a patch needs open water in the headwaters" {
 
 test "any game ends with a clear river, and every patch accounted for" (
   number: Int,
+  rounds: Round,
   picks: [u8; 32],
 ) {
-  var game = Game(number)
-  for pick in picks { _ = game.play(game.pick(pick)) }
+  var game = Game(number, rounds)
+  for pick in picks[..2 * rounds] { _ = game.play(game.pick(pick)) }
   expect game.to_move() is none and game.moves() == []
   expect game.play(Spot { lane: 0, column: 0 }) fails :no_turns_left
 
@@ -49,14 +50,18 @@ test "any game ends with a clear river, and every patch accounted for" (
   expect extra_shifts < length
   black = game.river.black
   brown = game.river.brown
-  expect black.scored + black.absorbed == 16 and brown.scored + brown.absorbed == 16
+  expect black.scored + black.absorbed == rounds and brown.scored + brown.absorbed == rounds
   expect (game.leader() == :black) == (black.points > brown.points)
   expect (game.leader() == :brown) == (brown.points > black.points)
 }
 
-test "a preview of the last move shows how the game really ends" (number: Int, picks: [u8; 32]) {
-  var game = Game(number)
-  for pick in picks[..31] { _ = game.play(game.pick(pick)) }
+test "a preview of the last move shows how the game really ends" (
+  number: Int,
+  rounds: Round,
+  picks: [u8; 32],
+) {
+  var game = Game(number, rounds)
+  for pick in picks[..2 * rounds - 1] { _ = game.play(game.pick(pick)) }
   last = game.pick(picks[31])
   tried = game.trial(last)
 
@@ -98,10 +103,12 @@ fn expect_same_river(real: River, model: Model) {
 
 test "any game goes as the plain model says, from the first move until the river is clear" (
   number: Int,
+  drawn_rounds: Round,
   seed: Int,
 ) {
-  var game = Game(number), model = Model(number), rng = random.new(seed)
-  while model.turns() < 32 {
+  rounds = each(drawn_rounds, 16)
+  var game = Game(number, rounds), model = Model(number, rounds), rng = random.new(seed)
+  while not model.is_over() {
     expect game.to_move() == Color.all[model.side_to_move()]
     spot = Spot { lane: rng.below(5), column: rng.below(6) }
     if model.allows(spot.lane, spot.column) {

@@ -5,15 +5,13 @@
 import cli
 import io
 import system
-import ./game { round_count }
+import ./game { Round }
 import ./player { Player }
 import ./record { Record }
 import ./review
 import ./session
 import ./storage { BadRecord }
 import ./view
-
-type Round = Int where 1 <= it <= round_count
 
 // Where Two Rivers Meet: a surrounding game on a board whose rows flow at different speeds.
 data Options {

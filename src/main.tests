@@ -104,7 +104,7 @@ test "the help gives the game's real limits" with scenarios {
   printed = transcript(two_people, "help\n")
   expect printed.contains("open water in columns 1 to {game.headwaters},")
   expect printed.contains("the mouth, after column {board.length},")
-  expect printed.contains("After {game.round_count} rounds,")
+  expect printed.contains("After {game.most_rounds} rounds,")
 }
 
 test "try shows a move's future, and doesn't play it" with scenarios {

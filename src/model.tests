@@ -8,7 +8,14 @@ pub type Picture = List<List<u8>>
 pub data Account { placed: Int = 0, scored: Int = 0, absorbed: Int = 0, points: Int = 0 }
 
 // Side 0 is Black, and side 1 is Brown.
-pub data Model { driftwood: Driftwood, lanes: Picture, accounts: [Account; 2], shifts: Int }
+pub data Model {
+  driftwood: Driftwood,
+  rounds: Int,
+  lanes: Picture,
+  accounts: [Account; 2],
+  shifts: Int,
+}
+
 pub data ModelShift { lanes: Picture, points: [Int; 2] }
 
 const distances = [1, 2, 3, 2, 1]
@@ -16,10 +23,10 @@ const values = [[1, 2, 3, 4, 5], [5, 4, 3, 2, 1]]
 const banks = [0, 4]
 const patches = "XO"
 
-pub fn Model.new(river_number: Int) -> Model {
+pub fn Model.new(river_number: Int, rounds: Int = 16) -> Model {
   driftwood = Driftwood(river_number)
   lanes = List.filled_by(5, lane => List.filled_by(10, at => floating(driftwood, lane, 9 - at)))
-  Model { driftwood, lanes, accounts: [Account {}, Account {}], shifts: 0 }
+  Model { driftwood, rounds, lanes, accounts: [Account {}, Account {}], shifts: 0 }
 }
 
 fn floating(driftwood: Driftwood, lane: Int, distance: Int) -> u8 {
@@ -27,6 +34,8 @@ fn floating(driftwood: Driftwood, lane: Int, distance: Int) -> u8 {
 }
 
 pub fn Model.turns(self) -> Int { @accounts[0].placed + @accounts[1].placed }
+
+pub fn Model.is_over(self) -> Bool { @accounts.all(account => account.placed == @rounds) }
 
 // Black leads the first round, and the lead alternates.
 pub fn Model.side_to_move(self) -> Int {
@@ -41,7 +50,7 @@ pub fn Model.afloat(self, side: Int) -> Int {
 pub fn Model.is_clear(self) -> Bool { @afloat(0) + @afloat(1) == 0 }
 
 pub fn Model.allows(self, lane: Int, column: Int) -> Bool {
-  @turns() < 32 and column < 5 and @lanes[lane][column] == '.'
+  not @is_over() and column < 5 and @lanes[lane][column] == '.'
 }
 
 pub fn Model.place(edit self, lane: Int, column: Int) {

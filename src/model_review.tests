@@ -41,7 +41,7 @@ fn value(take now: Model, lane: Int, column: Int, side: Int, depth: Int) -> Int 
 }
 
 fn forced(now: Model, side: Int, depth: Int) -> Int {
-  if depth == 0 or now.turns() == 32 {
+  if depth == 0 or now.is_over() {
     var last = now
     while not last.is_clear() { _ = last.shift() }
     return last.accounts[side].points - last.accounts[1 - side].points

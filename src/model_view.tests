@@ -78,7 +78,7 @@ pub fn position(now: Model) -> Text {
     posted.map(line => "{line}"),
   ])
 
-  "\nRound {now.shifts + 1} of 16\n{pictures}{accounts(now)}"
+  "\nRound {now.shifts + 1} of {now.rounds}\n{pictures}{accounts(now)}"
 }
 
 pub fn preview(take now: Model, count: Int) -> Text {

@@ -4,7 +4,7 @@ import system { Stdout }
 import ./board { Color, Spot }
 import ./command
 import ./computer { Depth }
-import ./game { Refusal, round_count }
+import ./game { Refusal }
 import ./record { Record }
 import ./river { Shift }
 import ./storage
@@ -101,7 +101,7 @@ fn Session.take_human_turn(edit self, color: Color, edit input: io.Reader) -> Bo
 }
 
 fn Session.show_position(self) {
-  Console.print("\nRound {@record.game.round()} of {round_count}")
+  Console.print("\nRound {@record.game.round()} of {@record.game.rounds}")
   Console.print(view.position(@record.game.river))
   Console.print(view.accounts(@record.game.river))
 }
