@@ -91,6 +91,8 @@ test "a bad record is refused by name, and left alone" with scenarios {
   (contents, reason) = each(
     ("", "it's empty"),
     ("Dear Ann,", "a record has to begin as in: river 7 black human brown medium"),
+    ("{two_people}length 17", "its length isn't a whole number from 1 to 16"),
+    ("{two_people}length 1 e5 a1 a3", "move 3 comes after the last round"),
     ("{two_people}e5 a1 z1", "move 3 isn't a cell, such as c3"),
     ("{two_people}e5 e5", "move 2 is on a cell that's taken"),
     ("{two_people}a6", "move 1 is too far downstream"),

@@ -1,8 +1,8 @@
-// All that's needed to bring a game back: its river, its players and its moves.
+// All that's needed to bring a game back: its river, its players, its length and its moves.
 import unicode
 import ./board { Color, Spot }
 import ./command
-import ./game { Game, Refusal }
+import ./game { Game, Refusal, Round, most_rounds }
 import ./player { Player }
 import ./river { Shift }
 
@@ -14,15 +14,25 @@ pub type Record {
   pub readonly moves: List<Spot>,
   pub readonly game: Game,
 }
-  // A game depends on nothing but its river and its moves, however it was reached.
-  claim @game == replayed(@river_number, @moves)
+  // A game depends on nothing but its river, its length and its moves, however it was reached.
+  claim @game == replayed(@river_number, @game.rounds, @moves)
   claim @game.turns == @moves.size
 
 // Why a text isn't a record. Moves are numbered from 1.
-pub type Flaw = empty | bad_heading | not_a_cell(move: Int) | illegal(move: Int, why: Refusal)
+pub type Flaw =
+  | empty
+  | bad_heading
+  | bad_length
+  | not_a_cell(move: Int)
+  | illegal(move: Int, why: Refusal)
 
-pub fn Record.new(river_number: Int, black: Player, brown: Player) -> Record {
-  Record { river_number, black, brown, moves: [], game: Game(river_number) }
+pub fn Record.new(
+  river_number: Int,
+  black: Player,
+  brown: Player,
+  rounds: Round = most_rounds,
+) -> Record {
+  Record { river_number, black, brown, moves: [], game: Game(river_number, rounds) }
 }
 
 pub fn Record.player(self, color: Color) -> Player {
@@ -46,7 +56,7 @@ pub fn Record.first_moves(self, count: Size) -> Record {
   claim result.moves == @moves[..count]
   claim result.river_number == @river_number and result.black == @black and result.brown == @brown
 
-  var earlier = Record(@river_number, @black, @brown)
+  var earlier = Record(@river_number, @black, @brown, @game.rounds)
   for spot in @moves[..count] {
     _ = earlier.play(spot) catch _ { panic("a recorded move was refused") }
   }
@@ -64,9 +74,10 @@ pub fn Record.undone(self) -> Record? {
   none
 }
 
-// Three lines, and then a line for each round's moves.
+// Three lines, a fourth if the game is a short one, and then a line for each round's moves.
 pub fn Record.text(self) -> Text {
   var text = "river {@river_number}\nblack {@black.name}\nbrown {@brown.name}\n"
+  if @game.rounds < most_rounds { text += "length {@game.rounds}\n" }
   for round in @moves.chunks(2) { text += "{round.map(spot => spot.name()).join(" ")}\n" }
   text
 }
@@ -77,8 +88,10 @@ pub fn parse(text: Str) -> Record {
   words = unicode.words(lowered)
   if words.is_empty() { fail Flaw.empty }
 
-  var record = parse_heading(words) else fail Flaw.bad_heading
-  for at, word in words[heading_words..] {
+  (river_number, black, brown) = parse_heading(words) else fail Flaw.bad_heading
+  (rounds, moves) = split_off_length(words[heading_words..]) else fail Flaw.bad_length
+  var record = Record(river_number, black, brown, rounds)
+  for at, word in moves {
     spot = command.parse_spot(word) else fail Flaw.not_a_cell(at + 1)
     _ = record.play(spot) catch why { fail Flaw.illegal(at + 1, why) }
   }
@@ -88,14 +101,21 @@ pub fn parse(text: Str) -> Record {
 
 const heading_words = 6
 
-fn parse_heading(words: [Str]) -> Record? {
+fn parse_heading(words: [Str]) -> (Int, Player, Player)? {
   ["river", number, "black", black, "brown", brown, ..] = words else return none
-  Record(try number.to_int(), try Player.from_name(black), try Player.from_name(brown))
+  (try number.to_int(), try Player.from_name(black), try Player.from_name(brown))
 }
 
-pub spec fn replayed(river_number: Int, moves: [Spot]) -> Game {
-  last = moves.last() else return Game(river_number)
-  with_move(replayed(river_number, moves[..moves.size - 1]), last)
+// Returns the game's length and the words after it. A record that gives none is of a full game.
+fn split_off_length(words: [Str]) -> (Round, [Str])? {
+  if words.first() != "length" { return (most_rounds, words) }
+  number = try (try words.get(1)).to_int()
+  (try Round.of(number), words[2..])
+}
+
+pub spec fn replayed(river_number: Int, rounds: Round, moves: [Spot]) -> Game {
+  last = moves.last() else return Game(river_number, rounds)
+  with_move(replayed(river_number, rounds, moves[..moves.size - 1]), last)
 }
 
 fn with_move(take now: Game, spot: Spot) -> Game {

@@ -35,10 +35,40 @@ expect record_after(7, "").text() == heading
 expect record_after(7, "e5 a1 a3").text() == "{heading}e5 a1\na3\n"
 expect record_after(7, "e5 a1 a3 e1").text() == "{heading}e5 a1\na3 e1\n"
 
-test "what's written is read back the same" (number: Int, black: Player, brown: Player, count: u8) {
-  var record = random_record(number, count % 33)
+test "what's written is read back the same" (
+  number: Int,
+  black: Player,
+  brown: Player,
+  drawn_rounds: Round,
+  count: u8,
+) {
+  rounds = each(drawn_rounds, 16)
+  var record = random_record(number, count % (2 * rounds + 1), rounds)
   (record.black, record.brown) = (black, brown)
   expect parse(record.text()) == record
+}
+
+test "only a short game's record gives its length" {
+  expect parse("{heading}LENGTH\t2 e5 a1 a3").text() == "{heading}length 2\ne5 a1\na3\n"
+  expect parse("{heading}length 15").text() == "{heading}length 15\n"
+  expect parse("{heading}length 16 e5").text() == "{heading}e5\n"
+  expect parse("{heading}e5").game.rounds == 16
+}
+
+test "a record's length is from 1 to 16, and comes once, before the moves" {
+  expect parse("{heading}length {each("", "0", "17", "-1", "2.0", "two", "e5")}") fails :bad_length
+  expect parse("{heading}length 2 length 2") fails :not_a_cell(1)
+  expect parse("{heading}e5 length 2") fails :not_a_cell(2)
+}
+
+test "a short game's record has no move after its last round" {
+  expect parse("{heading}length 1 e5 a1 a3") fails :illegal(3, :no_turns_left)
+}
+
+test "going back keeps a game's length" {
+  record = parse("{heading}length 2 e5 a1 a3")
+  expect record.undone() == parse("{heading}length 2 e5 a1")
+  expect record.first_moves(0) == Record(7, :human, :human, 2)
 }
 
 test "the lowest and highest rivers are read back" {
@@ -77,5 +107,5 @@ test "the first bad move is refused by its number" {
 }
 
 test "no text causes a panic" (text: Text) {
-  _ = parse(each("", heading) + text) catch _ { return }
+  _ = parse(each("", heading, "{heading}length ") + text) catch _ { return }
 }

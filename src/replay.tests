@@ -1,7 +1,7 @@
 // Lets tests reach a position by listing the moves that lead to it.
 import random
 import ./command
-import ./game { Game }
+import ./game { Game, Round }
 import ./record { Record }
 
 // Two whole games on river 3.
@@ -58,8 +58,8 @@ pub const finished_record = """
   """
 
 // The record of `count` moves that two people chose at random.
-pub fn random_record(river_number: Int, count: Int) -> Record {
-  var record = Record(river_number, :human, :human), rng = random.new(river_number)
+pub fn random_record(river_number: Int, count: Int, rounds: Round = 16) -> Record {
+  var record = Record(river_number, :human, :human, rounds), rng = random.new(river_number)
   for _ in 0..count {
     _ = record.play(rng.choice(record.game.moves()) else panic("no moves"))
   }

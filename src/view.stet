@@ -162,6 +162,7 @@ pub fn flaw(found: Flaw) -> Text {
   match found {
     :empty => "it's empty"
     :bad_heading => "a record has to begin as in: river 7 black human brown medium"
+    :bad_length => "its length isn't a whole number from 1 to 16"
     :not_a_cell(move) => "move {move} isn't a cell, such as c3"
     :illegal(move, :no_turns_left) => "move {move} comes after the last round"
     :illegal(move, :too_far_downstream) => "move {move} is too far downstream"
