@@ -12,6 +12,8 @@ to the right by its posted distance. The lead alternates from round to round.
 - Both colors are judged at once, so two groups can absorb each other. A small
   x or o is a patch that the shift absorbs.
 - After 16 rounds, the river runs until it's clear. The higher score wins.
+  For a shorter game, start with --length N, from 1 to 16. It ends in the same
+  way after round N, and the heading over the board gives its length.
 
 COMMANDS
 c3             add a patch in lane c, column 3
@@ -29,6 +31,8 @@ Start with --game FILE to keep the game's record in FILE, after every move and
 undo. If FILE exists, its game is taken up, and undo reaches its moves too.
 --black and --brown replace its players. A record is plain text: its river and
 players, as in river 7 black human brown medium, and then the moves in order.
+A short game's record also gives its length, as in length 6, before the moves.
+It's taken up and reviewed at that length, and another --length is refused.
 
 Add --round N to take up only the rounds before N, and try another line. FILE is
 then left alone, and nothing is kept until you save.

@@ -1,11 +1,11 @@
-// rivers [--black PLAYER] [--brown PLAYER] [--river NUMBER] [--game FILE [--round N]]
+// rivers [--black PLAYER] [--brown PLAYER] [--river NUMBER] [--length N] [--game FILE [--round N]]
 // rivers --review FILE [--judge LEVEL]
 //
 // Plays one game, reading a command from each line of standard input, or judges a game's record.
 import cli
 import io
 import system
-import ./game { Round }
+import ./game { Round, most_rounds }
 import ./player { Player }
 import ./record { Record }
 import ./review
@@ -18,6 +18,7 @@ data Options {
   black: Player?,     // who plays Black, which moves first (default: as recorded, or human)
   brown: Player?,     // who plays Brown (default: as recorded, or medium)
   river: Int?,        // which river to play on, as each number has its own driftwood (default: any)
+  length: Round?,     // how many rounds the game has, from 1 to 16 (default: as recorded, or 16)
   game: cli.File?,    // keep the game's record in FILE, and take up the game that's there, if any
   round: Round?,      // take up only the rounds before N, and leave --game's FILE alone
   review: cli.File?,  // don't play, but tell what each move of the record in FILE gave away
@@ -26,13 +27,15 @@ data Options {
   where round is none or game is not none, "--round needs --game",
     judge is none or review is not none, "--judge needs --review",
     judge != :human, "--judge has to be a computer level",
-    review is none or (black, brown, river, game, round) is (none, none, none, none, none),
+    review is none
+      or (black, brown, river, length, game, round) is (none, none, none, none, none, none),
     "--review takes no option but --judge"
 
 Options is cli.Cli {
   black as "--black",
   brown as "--brown",
   river as "--river NUMBER",
+  length as "--length N",
   game as "--game FILE",
   round as "--round N",
   review as "--review FILE",
@@ -75,12 +78,17 @@ fn play(options: Options) {
 
 fn new_game(options: Options) -> Record {
   river_number = options.river else (1 + Random.below(random_rivers))
-  Record(river_number, options.black else :human, options.brown else :medium)
+  rounds = options.length else most_rounds
+  Record(river_number, options.black else :human, options.brown else :medium, rounds)
 }
 
 fn taken_up(take found: Record, options: Options) -> Record {
   if options.river is some(number) and number != found.river_number {
     fail cli.invalid("rivers", "--river isn't the record's, which is {found.river_number}")
+  }
+
+  if options.length is some(rounds) and rounds != found.game.rounds {
+    fail cli.invalid("rivers", "--length isn't the record's, which is {found.game.rounds}")
   }
 
   found.black = options.black else found.black
@@ -89,8 +97,9 @@ fn taken_up(take found: Record, options: Options) -> Record {
 }
 
 fn rounds_before(round: Round, whole: Record) -> Record {
-  if round > whole.game.round() {
-    fail cli.invalid("rivers", "--round is past the record's, which is {whole.game.round()}")
+  reached = min(whole.game.round(), whole.game.rounds)
+  if round > reached {
+    fail cli.invalid("rivers", "--round is past the record's, which is {reached}")
   }
 
   whole.first_moves(2 * (round - 1))

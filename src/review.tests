@@ -79,7 +79,14 @@ test "a review needs a sound record" with scenarios {
 }
 
 test "a review takes no option but a judge, which has to be a level" with scenarios {
-  other = each("--black human", "--brown medium", "--river 7", "--game new.txt", "--round 1")
+  other = each(
+    "--black human",
+    "--brown medium",
+    "--river 7",
+    "--length 16",
+    "--game new.txt",
+    "--round 1",
+  )
   on_machine(() => {
     write_file("g.txt", finished_record)
     for arguments in ["--review g.txt {other}", "--review g.txt --judge human", "--judge hard"] {
