@@ -3,7 +3,7 @@ import random
 import server/scenarios { read_file, run_command }
 import ./board
 import ./computer
-import ./game { Game }
+import ./game { Game, Round }
 import ./machine { on_machine, printed_by }
 import ./model_session { Sitting, file_names }
 import ./player { Player }
@@ -207,21 +207,41 @@ test "all that a whole game prints is what the model says" with scenarios {
   on_machine(() => expect_as_modeled(sitting))
 }
 
-test "a game that's taken up prints and keeps what the model says" (
+// Plays a sitting that's started with `options`, and then another that takes its game up.
+fn expect_taken_up_as_modeled(
   number: Int,
+  rounds: Round,
+  options: Str,
   seed: Int,
   line_counts: [u8; 2],
-) with scenarios {
+) {
   var rng = random.new(seed)
-  first =
-    Sitting(number, pairings[rng.below(pairings.size)], seed, line_counts[0], kept_as: "g.txt")
-  reached = min(first.moves.size / 2 + 1, 16)
+  players = pairings[rng.below(pairings.size)]
+  first = Sitting(number, players, seed, line_counts[0], kept_as: "g.txt", rounds: rounds)
+  reached = min(first.moves.size / 2 + 1, rounds)
   round: Int? = if rng.below(2) == 0 { 1 + rng.below(reached) } else { none }
   later = first.taken_up(pairings[rng.below(pairings.size)], round, rng.below(1000), line_counts[1])
 
   name = first.kept_as else panic("the game wasn't kept")
   on_machine(() => {
-    expect_as_modeled(first, "--game g.txt")
+    expect_as_modeled(first, "--game g.txt {options}")
     expect_as_modeled(later, "--game '{name}' {round.map(n => "--round {n}") else ""}")
   })
+}
+
+test "a game that's taken up prints and keeps what the model says" (
+  number: Int,
+  seed: Int,
+  line_counts: [u8; 2],
+) with scenarios {
+  expect_taken_up_as_modeled(number, 16, "", seed, line_counts)
+}
+
+test "a game of any length prints and keeps what the model says, even once it's taken up" (
+  number: Int,
+  rounds: Round,
+  seed: Int,
+  line_counts: [u8; 2],
+) with scenarios {
+  expect_taken_up_as_modeled(number, rounds, "--length {rounds}", seed, line_counts)
 }

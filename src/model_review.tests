@@ -6,7 +6,7 @@ import ./model_view { cell_name, titles }
 import ./record { Record }
 
 pub fn review(record: Record, depth: Int) -> Text {
-  var now = Model(record.river_number), text = ""
+  var now = Model(record.river_number, record.game.rounds), text = ""
   var totals = [0, 0], most = [0, 0], worst_rounds = [0, 0]
   for turn, spot in record.moves {
     (side, round) = (now.side_to_move(), now.shifts + 1)

@@ -3,7 +3,7 @@
 import random
 import ./board { Spot }
 import ./computer
-import ./game { Game }
+import ./game { Game, Round }
 import ./model { Model }
 import ./model_view { cell_name, labels, titles }
 
@@ -22,6 +22,7 @@ data Move { spot: Spot, is_by_person: Bool }
 // The game is just its list of moves, which is replayed whenever the river is needed.
 pub data Sitting {
   river_number: Int,
+  rounds: Round,
   players: [Str; 2],
   moves: List<Move> = [],
   typed: Text = "",
@@ -40,8 +41,9 @@ pub fn Sitting.new(
   seed: Int,
   line_count: Int,
   kept_as: Str? = none,
+  rounds: Round = 16,
 ) -> Sitting {
-  var sitting = Sitting { river_number, players, kept_as }
+  var sitting = Sitting { river_number, rounds, players, kept_as }
   sitting.greet()
   played_on(sitting, seed, line_count)
 }
@@ -54,7 +56,7 @@ pub fn Sitting.taken_up(
   seed: Int,
   line_count: Int,
 ) -> Sitting {
-  var later = Sitting { river_number: @river_number, players, files: @files }
+  var later = Sitting { river_number: @river_number, rounds: @rounds, players, files: @files }
   if round is none { later.kept_as = @kept_as }
   for move in @moves {
     now = later.replayed()
@@ -84,7 +86,7 @@ fn played_on(take sitting: Sitting, seed: Int, line_count: Int) -> Sitting {
   sitting.keep()
 
   var is_new_turn = true
-  while sitting.moves.size < 32 {
+  while not sitting.replayed().is_over() {
     now = sitting.replayed()
     side = now.side_to_move()
     is_leading = now.turns() == 2 * now.shifts
@@ -187,6 +189,7 @@ fn Sitting.save(edit self, name: Str) {
 fn Sitting.keep(edit self) {
   name = @kept_as else return
   var text = "river {@river_number}\nblack {@players[0]}\nbrown {@players[1]}\n"
+  if @rounds != 16 { text += "length {@rounds}\n" }
   for at, move in @moves {
     text += cell_name(move.spot.lane, move.spot.column)
     text += if at % 2 == 1 or at == @moves.size - 1 { "\n" } else { " " }
@@ -196,13 +199,13 @@ fn Sitting.keep(edit self) {
 }
 
 fn Sitting.replayed(self) -> Model {
-  var now = Model(@river_number)
+  var now = Model(@river_number, @rounds)
   for move in @moves { _ = now.play(move.spot.lane, move.spot.column) }
   now
 }
 
 fn Sitting.computer_move(self, depth: Int) -> Spot {
-  var real = Game(@river_number)
+  var real = Game(@river_number, @rounds)
   for move in @moves { _ = real.play(move.spot) }
   computer.choose(real, depth, @river_number)
 }

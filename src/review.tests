@@ -49,8 +49,9 @@ test "a game with no moves has no faults" with scenarios {
 
 test "a level never faults its own moves" with scenarios {
   level = each("easy", "medium", "hard")
+  length = each("", "--length 3")
   on_machine(() => {
-    _ = printed_by("--river 4 --black {level} --brown {level} --game g.txt")
+    _ = printed_by("--river 4 --black {level} --brown {level} {length} --game g.txt")
     expect printed_by("--review g.txt --judge {level}") == faultless
   })
 }
@@ -68,6 +69,12 @@ test "easy's review of any game is what the model says" (number: Int, count: u8)
 
 test "medium's review of a whole game is what the model says" with scenarios {
   expect_as_modeled(each(record_after(3, black_wins), random_record(1, 32)), "medium", 2)
+}
+
+test "a short game is judged at its own length, as the model says" with scenarios {
+  (level, depth, rounds) =
+    each(("easy", 1, 15), ("medium", 2, 1), ("medium", 2, 5), ("hard", 4, 2), ("expert", 6, 2))
+  expect_as_modeled(random_record(15, 2 * rounds, rounds), level, depth)
 }
 
 test "a review needs a sound record" with scenarios {
