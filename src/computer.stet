@@ -77,6 +77,10 @@ fn search(now: Game, player: Color, depth: Int, floor: Int, ceiling: Int) -> Int
 }
 
 fn after(take now: Game, spot: Spot) -> Game {
+  // Every turn that a search counts on is one that the game really has.
+  claim result.rounds == (old now).rounds
+  claim result.turns == (old now).turns + 1 and result.turns <= 2 * (old now).rounds
+
   _ = now.play(spot) catch _ { panic("a listed move was refused") }
   now
 }

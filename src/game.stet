@@ -18,6 +18,7 @@ pub type Game { pub readonly river: River, pub readonly rounds: Round, pub reado
   // Each player adds exactly one patch a round.
   claim @river.black.placed + @river.brown.placed == @turns
   claim @river.black.placed == @turns / 2 + Int(@turns % 4 == 1)
+  claim @river.black.placed <= @rounds and @river.brown.placed <= @rounds
   // The river has shifted once for each round that's been played, until it runs on after the last.
   claim if @turns < 2 * @rounds { @river.shifts == @turns / 2 } else { @river.shifts >= @rounds }
   // From the last round on, each shift clears another column, so the game comes to an end.

@@ -65,6 +65,11 @@ fn run(options: Options) {
 }
 
 fn play(options: Options) {
+  // No game is played at another length than the one that was asked for.
+  claim before session.run(played, _, _) {
+    options.length is none or options.length == played.game.rounds
+  }
+
   name = options.game?.text() else return session.run(new_game(options))
   if options.round is some(round) {
     earlier = rounds_before(round, taken_up(storage.load(name), options))
@@ -77,6 +82,8 @@ fn play(options: Options) {
 }
 
 fn new_game(options: Options) -> Record {
+  claim result.game.rounds == (options.length else 16)
+
   river_number = options.river else (1 + Random.below(random_rivers))
   rounds = options.length else most_rounds
   Record(river_number, options.black else :human, options.brown else :medium, rounds)

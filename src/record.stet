@@ -44,6 +44,7 @@ pub fn Record.play(edit self, spot: Spot) -> Shift? {
   claim succeeds == (old @game).allows(spot)
   claim @moves == if succeeds { old @moves + [spot] } else { old @moves }
   claim @river_number == old @river_number and @black == old @black and @brown == old @brown
+  claim @game.rounds == old @game.rounds
 
   ending = @game.play(spot)
   @moves.push(spot)
@@ -53,7 +54,7 @@ pub fn Record.play(edit self, spot: Spot) -> Shift? {
 // The record as it was after `count` moves.
 pub fn Record.first_moves(self, count: Size) -> Record {
   require count <= @moves.size
-  claim result.moves == @moves[..count]
+  claim result.moves == @moves[..count] and result.game.rounds == @game.rounds
   claim result.river_number == @river_number and result.black == @black and result.brown == @brown
 
   var earlier = Record(@river_number, @black, @brown, @game.rounds)
@@ -66,6 +67,8 @@ pub fn Record.first_moves(self, count: Size) -> Record {
 
 // The record as it was before the latest move of a color that a person now plays, if there's one.
 pub fn Record.undone(self) -> Record? {
+  claim if result is some(earlier) { earlier.game.rounds == @game.rounds }
+
   for count in reverse 0..@moves.size {
     earlier = @first_moves(count)
     if earlier.game.to_move() is some(color) and @player(color) == :human { return earlier }

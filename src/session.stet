@@ -26,6 +26,15 @@ pub fn run(take record: Record, kept_as: Str? = none, is_taken_up: Bool = false)
     after Console.print(_) returned _ { Stdout.flush called }
   }
 
+  // Whatever is played or taken back, the computer thinks about a game of the chosen length, and
+  // that game only ends once each player has added a patch for each of its rounds.
+  spec rounds = (old record).game.rounds
+  claim before computer.choose(now, _, _) { now.rounds == rounds }
+  claim before Session.finish(ended) {
+    ended.record.game.river.black.placed == rounds
+      and ended.record.game.river.brown.placed == rounds
+  }
+
   // Nothing else announces a move, or writes a file.
   claim never uses announce except [Session.play]
   claim never uses files except [files.read, Session.keep, Session.save]
@@ -53,6 +62,8 @@ pub fn run(take record: Record, kept_as: Str? = none, is_taken_up: Bool = false)
 }
 
 fn Session.take_computer_turn(edit self, color: Color, depth: Depth) {
+  claim @record.game.rounds == old @record.game.rounds
+
   // With nobody to prompt, show each round to whoever is watching.
   if @record.black != :human and @record.brown != :human and @record.game.turns % 2 == 0 {
     @show_position()
@@ -70,6 +81,8 @@ fn Session.think(self, depth: Depth) -> Spot {
 
 // Answers commands until one changes the game. Returns false if the player leaves.
 fn Session.take_human_turn(edit self, color: Color, edit input: io.Reader) -> Bool {
+  claim @record.game.rounds == old @record.game.rounds
+
   @show_position()
   loop {
     Console.print("{view.label(color)} to play, {view.turn_order(@record.game)}.")
