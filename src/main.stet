@@ -18,7 +18,7 @@ data Options {
   black: Player?,     // who plays Black, which moves first (default: as recorded, or human)
   brown: Player?,     // who plays Brown (default: as recorded, or medium)
   river: Int?,        // which river to play on, as each number has its own driftwood (default: any)
-  length: Round?,     // how many rounds the game has, from 1 to 16 (default: as recorded, or 16)
+  length: Round?,     // how many rounds the game has (default: as recorded, or 16)
   game: cli.File?,    // keep the game's record in FILE, and take up the game that's there, if any
   round: Round?,      // take up only the rounds before N, and leave --game's FILE alone
   review: cli.File?,  // don't play, but tell what each move of the record in FILE gave away
