@@ -87,7 +87,7 @@ pub fn Record.text(self) -> Text {
 
 // Reads a record, in any case and with any white space, and checks each move by playing it.
 pub fn parse(text: Str) -> Record {
-  lowered = text.lower_ascii()
+  lowered = text.trim_prefix(byte_order_mark).lower_ascii()
   words = unicode.words(lowered)
   if words.is_empty() { fail Flaw.empty }
 
@@ -101,6 +101,9 @@ pub fn parse(text: Str) -> Record {
 
   record
 }
+
+// Some Windows editors begin a file with this.
+const byte_order_mark = "\u{feff}"
 
 const heading_words = 6
 

@@ -82,7 +82,13 @@ test "reading ignores case, and treats all white space alike" {
   expect parse(text) == record_after(7, "e5 a1 a3")
 }
 
-expect parse(each("", " \r\n")) fails :empty
+expect parse(each("", " \r\n", "\u{feff}")) fails :empty
+
+test "only one byte order mark is ignored, and only at the very start" {
+  expect parse("\u{feff}{heading}e5") == record_after(7, "e5")
+  expect parse("{each("\u{feff}", " ", "\n")}\u{feff}{heading}") fails :bad_heading
+  expect parse("{heading}\u{feff}e5") fails :not_a_cell(1)
+}
 
 test "a record has to begin with its river and both players, in order" {
   text = each(
