@@ -1,7 +1,7 @@
 // These tests read records from files that other programs wrote.
 import server/scenarios { read_file, write_file }
 import ./game { Round }
-import ./machine { on_machine, printed_by }
+import ./machine { on_machine, printed_by, refusal_of }
 import ./replay { random_record }
 
 const marked: Str = embed "transcripts/marked.txt"
@@ -41,5 +41,34 @@ test "however an editor saves a record, it's the same game" (
     write_file("plain.txt", text)
     write_file("edited.txt", editor.saved(text))
     expect printed_by("{option} edited.txt") == printed_by("{option} plain.txt")
+  })
+}
+
+const short_game = "river 7\nblack human\nbrown hard\ne5 e4\na3\n"
+
+fn padded(text: Str, size: Int) -> Text { text + " ".repeat(size - text.size) }
+
+test "a file of 10,000 bytes is read" with scenarios {
+  on_machine(() => {
+    write_file("wide.txt", padded("{mark}{short_game}", 10_000))
+    expect printed_by("--review wide.txt --judge expert") == """
+      Round 2: Brown's a3 cost 3. Better was a5.
+      Black gave nothing away.
+      Brown gave away 3, most in round 2.
+
+      """
+    expect printed_by("--game wide.txt").contains("Taken up after 3 moves.")
+    expect read_file("wide.txt") == short_game
+  })
+}
+
+test "a file of over 10,000 bytes, counting any mark, is refused and left alone" with scenarios {
+  contents = padded(each(short_game, "{mark}{short_game}", "Dear Ann,"), 10_001)
+  option = each("--game", "--round 1 --game", "--review")
+  on_machine(() => {
+    write_file("wider.txt", contents)
+    expect refusal_of("{option} wider.txt", 1)
+      == "rivers: wider.txt: it's over the limit of 10,000 bytes\n"
+    expect read_file("wider.txt") == contents
   })
 }
