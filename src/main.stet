@@ -42,6 +42,19 @@ Options is cli.Cli {
   judge as "--judge LEVEL"
 }
 
+// No file is read past the limit that README.md gives, whatever it's read for.
+claim before io.read(_, max_bytes) { max_bytes <= 10_000 }
+
+claim never uses files except [
+  io.read,
+  io.exists,
+  io.save,
+  io.save_new,
+  io.remove,
+  io.stdin,
+  io.Reader.read_line,
+]
+
 // A river that's chosen at random gets a number that's short enough to note down.
 const random_rivers = 99_999
 
