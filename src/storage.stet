@@ -1,13 +1,16 @@
 // Records in files. A file goes by the name that the player gave it.
 import io
 import system
-import ./record { Flaw, Record }
+import ./record { Flaw, Record, most_bytes }
 
 pub data BadRecord { name: Text, flaw: Flaw }
 
 pub fn load(name: Str) -> Record {
-  text = io.read(path(name)).utf8_lossy()
-  record.parse(text) catch flaw { fail BadRecord { name, flaw } }
+  bytes = io.read(path(name), most_bytes) catch io.Error { reason: :too_large, .. } {
+    fail BadRecord { name, flaw: :too_large }
+  }
+
+  record.parse(bytes.utf8_lossy()) catch flaw { fail BadRecord { name, flaw } }
 }
 
 pub fn load_if_present(name: Str) -> Record? {
@@ -23,7 +26,7 @@ pub fn save_new(name: Str, kept: Record) {
   if io.exists(file) { fail io.error(file, :exists) }
   io.save_new(file, text) catch error {
     // A disk can fail after the file has its name, and a failed save has to change nothing.
-    if error.reason != :exists and io.read(file) == text.bytes { io.remove(file) }
+    if error.reason != :exists and io.read(file, most_bytes) == text.bytes { io.remove(file) }
     fail error
   }
 }

@@ -2,7 +2,7 @@
 import ./board { Board, Cell, Color, Column, Spot, lane_count, lane_names, length, speeds, worth }
 import ./capture { Marks }
 import ./game { Game, Refusal, headwaters }
-import ./record { Flaw }
+import ./record { Flaw, most_bytes }
 import ./river { River, Shift }
 
 const panel_width = 24
@@ -161,6 +161,7 @@ pub table explanation(refusal: Refusal) -> Str {
 pub fn flaw(found: Flaw) -> Text {
   match found {
     :empty => "it's empty"
+    :too_large => "it's over the limit of {most_bytes.with_commas()} bytes"
     :bad_heading => "a record has to begin as in: river 7 black human brown medium"
     :bad_length => "its length isn't a whole number from 1 to 16"
     :not_a_cell(move) => "move {move} isn't a cell, such as c3"

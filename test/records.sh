@@ -1,5 +1,5 @@
 #!/bin/sh
-# Runs the built program, $PROGRAM, on real files: a kill, the deepest review, and odd names.
+# Runs the built program, $PROGRAM, on real files: a kill, the deepest review, odd names and sizes.
 set -eu
 
 # Without --game or save, nothing is written.
@@ -35,6 +35,19 @@ odd=$(printf 'caf\351')
 cmp up.txt "below/$odd"
 "$PROGRAM" --game "below/$odd" < /dev/null | grep -qF 'Taken up after 0 moves.'
 
-# A record may have any amount of white space.
-{ cat up.txt; head -c 10000000 /dev/zero | tr '\0' '\n'; echo e5; } > long.txt
+# A record may have any amount of white space, up to 10,000 bytes in all.
+{ cat up.txt; head -c $((10000 - 3 - $(wc -c < up.txt))) /dev/zero | tr '\0' '\n'; echo e5; } > long.txt
+test "$(wc -c < long.txt)" = 10000
 "$PROGRAM" --game long.txt --brown human < /dev/null | grep -qF 'Taken up after 1 move.'
+
+# Anything longer is refused, even a device or a pipe that never ends.
+head -c 10000000 /dev/zero > huge.txt
+for option in --game --review; do
+  for name in huge.txt /dev/zero /dev/stdin; do
+    code=0
+    yes 2> /dev/null | "$PROGRAM" "$option" "$name" > out 2> error || code=$?
+    test "$code" = 1
+    test ! -s out
+    grep -qF "$name: it's over the limit of 10,000 bytes" error
+  done
+done
