@@ -35,6 +35,11 @@ pub fn run(take record: Record, kept_as: Str? = none, is_taken_up: Bool = false)
       and ended.record.game.river.brown.placed == rounds
   }
 
+  // Looking at a finished game writes no file.
+  claim if (old record).game.to_move() is none {
+    storage.save never called and storage.save_new never called
+  }
+
   // Nothing else announces a move, or writes a file.
   claim never uses announce except [Session.play]
   claim never uses files except [files.read, Session.keep, Session.save]
