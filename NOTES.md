@@ -17,6 +17,7 @@
 11. Without `--game` or `save`, nothing is written. A refusal and a review touch no file, and `save` never replaces a file that the game isn't being kept under.
 12. In a game of N rounds, each player adds exactly N patches.
 13. The computer's move is a best one, as far as its level looks, in the game of the length that I chose.
+14. Looking at a finished game never changes its file.
 
 ## Other rules
 - A third of the river is logs. Without them it stays too thin to surround anything.
@@ -29,7 +30,8 @@
 - Between two people, `undo` takes back one move, whoever made it. Once the last patch is placed, the game ends and can't be undone.
 - A hint is the move that the hard level would play.
 - A move or an undo is written before it's announced, so `Couldn't save to FILE.` comes just before the line that announces it. At the start, it comes after the opening lines. Each later move tries again.
-- Taking a game up rewrites its record in the usual form, with the present players, even if the game is finished.
+- Taking up an unfinished game rewrites its record in the usual form, with the present players.
+- A finished game is still refused a `--river` or a `--length` that isn't its own.
 - `save` compares names as they're spelled, so a game that's kept under `g.txt` is told that `./g.txt` already exists. It makes no folders, and doesn't expand `~`.
 - A record has reached a round once all the rounds before it are complete, even if it has no move in that round. It never reaches a round after its last.
 - A record gives its length only if that's under 16, so a full game's record is the same with or without `--length 16`. `length 16` is accepted in reading.

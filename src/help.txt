@@ -29,8 +29,9 @@ quit           leave the game (or q)
 KEEPING A GAME
 Start with --game FILE to keep the game's record in FILE, after every move and
 undo. If FILE exists, its game is taken up, and undo reaches its moves too.
---black and --brown replace its players. A record is plain text: its river and
-players, as in river 7 black human brown medium, and then the moves in order.
+--black and --brown replace its players, but a finished game is only shown, and
+its file isn't written. A record is plain text: its river and players, as in
+river 7 black human brown medium, and then the moves in order.
 A short game's record also gives its length, as in length 6, before the moves.
 It's taken up and reviewed at that length, and another --length is refused.
 

@@ -79,10 +79,11 @@ test "a short game goes on from any move as if it had never been broken off" wit
     words = record.words().list()
     expect words.size == 8 + 6
 
-    write_file("part.txt", words[..8 + count].join(" "))
+    part = words[..8 + count].join(" ")
+    write_file("part.txt", part)
     rest = printed_by("--game part.txt {option}").lines()[3..].join("\n")
     expect rest.count(" plays ") == 6 - count and whole.ends_with("\n{rest}\n")
-    expect read_file("part.txt") == record
+    expect read_file("part.txt") == if count == 6 { part } else { record }
   })
 }
 

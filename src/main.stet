@@ -111,6 +111,9 @@ fn taken_up(take found: Record, options: Options) -> Record {
     fail cli.invalid("rivers", "--length isn't the record's, which is {found.game.rounds}")
   }
 
+  // A finished game is only shown, so nobody is going to play it.
+  if found.is_finished() and options.round is none { return found }
+
   found.black = options.black else found.black
   found.brown = options.brown else found.brown
   found

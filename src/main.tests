@@ -185,7 +185,7 @@ test "a hint is the hard level's move, and isn't played" with scenarios {
 }
 
 fn expect_as_modeled(sitting: Sitting, options: Str = "") {
-  [black, brown] = sitting.players
+  [black, brown] = sitting.asked_for
   arguments = "--river {sitting.river_number} --black {black} --brown {brown} {options}"
   expect printed_by(arguments, sitting.typed) == sitting.printed
   for name in file_names { expect read_file(name) == sitting.files.get(name) }

@@ -24,6 +24,7 @@ pub data Sitting {
   river_number: Int,
   rounds: Round,
   players: [Str; 2],
+  asked_for: [Str; 2],  // The players that the command line names.
   moves: List<Move> = [],
   typed: Text = "",
   printed: Text = "",
@@ -43,7 +44,7 @@ pub fn Sitting.new(
   kept_as: Str? = none,
   rounds: Round = 16,
 ) -> Sitting {
-  var sitting = Sitting { river_number, rounds, players, kept_as }
+  var sitting = Sitting { river_number, rounds, players, asked_for: players, kept_as }
   sitting.greet()
   played_on(sitting, seed, line_count)
 }
@@ -51,13 +52,22 @@ pub fn Sitting.new(
 // A later sitting, which takes up the game that this one kept, or just its rounds before `round`.
 pub fn Sitting.taken_up(
   self,
-  players: [Str; 2],
+  asked_for: [Str; 2],
   round: Int?,
   seed: Int,
   line_count: Int,
 ) -> Sitting {
-  var later = Sitting { river_number: @river_number, rounds: @rounds, players, files: @files }
-  if round is none { later.kept_as = @kept_as }
+  is_only_shown = round is none and @moves.size == 2 * @rounds
+  players = if is_only_shown { @players } else { asked_for }
+  var later = Sitting {
+    river_number: @river_number,
+    rounds: @rounds,
+    players,
+    asked_for,
+    files: @files,
+  }
+
+  if round is none and not is_only_shown { later.kept_as = @kept_as }
   for move in @moves {
     now = later.replayed()
     if now.shifts + 1 == round { break }

@@ -53,7 +53,7 @@ pub fn run(take record: Record, kept_as: Str? = none, is_taken_up: Bool = false)
   }
 
   var session = Session { record, kept_as }, input = io.stdin()
-  session.keep()
+  if not session.record.is_finished() { session.keep() }
   while session.record.game.to_move() is some(color) {
     if session.record.player(color).depth is some(depth) {
       session.take_computer_turn(color, depth)
