@@ -1,5 +1,6 @@
 // Helpers for the tests that run the real main on a simulated machine with files.
-import server/scenarios { run_command }
+import io
+import server/scenarios { HostProcess, main_host, run_command, start_command, wait }
 import ./main
 
 pub fn on_machine(scene: fn()) { scenarios.run(main.main, autostart: false, scene) }
@@ -17,3 +18,23 @@ pub fn refusal_of(arguments: Str, exit_code: Int) -> Text {
   expect result.exit_code == exit_code and result.stdout == "" and result.stderr != ""
   result.stderr
 }
+
+// Starts the program, and leaves it waiting for its first line.
+pub fn start_sitting(arguments: Str) -> HostProcess {
+  sitting = start_command(arguments)
+  wait(1s)
+  sitting
+}
+
+// Types a line, and returns what's printed before the program waits for the next, or ends.
+pub fn reply_to(sitting: HostProcess, line: Str) -> Text {
+  seen = sitting.stdout().size
+  sitting.type_text("{line}\n")
+  wait(1s)
+  expect sitting.stderr() == ""
+  sitting.stdout()[seen..]
+}
+
+pub fn make_folder(name: Path) { main_host().run_function(() => io.make_folders(name)) }
+
+pub fn rename(from: Path, to: Path) { main_host().run_function(() => io.rename(from, to)) }

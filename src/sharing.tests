@@ -1,0 +1,82 @@
+// These tests change a kept file, or its folder, while the game is being played.
+import server/scenarios { main_host, read_file, set_disk_fault, write_file }
+import ./machine { make_folder, on_machine, printed_by, rename, reply_to, start_sitting }
+import ./replay { finished_record }
+
+const arguments = "--river 7 --brown human"
+const two_people = "river 7\nblack human\nbrown human\n"
+
+fn holds_other(name: Str) -> Text { "Couldn't save to {name}, which now holds something else.\n" }
+
+test "a game on a drive that's plugged in late isn't replaced" with scenarios {
+  on_machine(() => {
+    sitting = start_sitting("{arguments} --game usb/g")
+    expect sitting.stdout().contains("\nCouldn't save to usb/g.\n")
+
+    write_file("usb/g", finished_record)
+    expect reply_to(sitting, "e5").starts_with("{holds_other("usb/g")}Black plays e5.\n")
+    expect reply_to(sitting, "undo").starts_with("{holds_other("usb/g")}The move is taken back.\n")
+    expect reply_to(sitting, "save usb/g").starts_with("{holds_other("usb/g")}Black (X) to play")
+    expect read_file("usb/g") == finished_record
+  })
+}
+
+test "an empty drive that's plugged in late gets the game" with scenarios {
+  on_machine(() => {
+    sitting = start_sitting("{arguments} --game usb/g")
+    make_folder("usb")
+    expect reply_to(sitting, "e5").starts_with("Black plays e5.\n")
+    expect read_file("usb/g") == "{two_people}e5\n"
+  })
+}
+
+test "a drive that's unplugged for a move gets it with the next" with scenarios {
+  on_machine(() => {
+    make_folder("usb")
+    sitting = start_sitting("{arguments} --game usb/g")
+    rename("usb", "away")
+    expect reply_to(sitting, "e5").starts_with("Couldn't save to usb/g.\nBlack plays e5.\n")
+
+    rename("away", "usb")
+    expect reply_to(sitting, "a1").starts_with("Brown plays a1.\n")
+    expect read_file("usb/g") == "{two_people}e5 a1\n"
+  })
+}
+
+test "whatever is moved to the kept name is left alone, even on a full disk" with scenarios {
+  other = each("milk\n", "", two_people.upper_ascii(), two_people + " ".repeat(10_000))
+  is_full = each(false, true)
+  on_machine(() => {
+    sitting = start_sitting("{arguments} --game g")
+    write_file("list", other)
+    rename("list", "g")
+    if is_full { set_disk_fault(:full, optional: true) }
+    expect reply_to(sitting, "e5").starts_with("{holds_other("g")}Black plays e5.\n")
+    expect read_file("g") == other
+  })
+}
+
+test "a file that can't be read is left alone, until it can" with scenarios {
+  on_machine(() => {
+    sitting = start_sitting("{arguments} --game g")
+    main_host().edit_disk((edit disk) => disk.denied = ["g"])
+    expect reply_to(sitting, "e5").starts_with("Couldn't save to g.\nBlack plays e5.\n")
+    expect reply_to(sitting, "save g").starts_with("Couldn't save to g.\nBrown (O) to play")
+
+    main_host().edit_disk((edit disk) => disk.denied = [])
+    expect read_file("g") == two_people
+    expect reply_to(sitting, "a1").starts_with("Brown plays a1.\n")
+    expect read_file("g") == "{two_people}e5 a1\n"
+  })
+}
+
+test "a forgotten sitting leaves another's game alone, and can save its own" with scenarios {
+  on_machine(() => {
+    first = start_sitting("{arguments} --game g")
+    expect not printed_by("{arguments} --game g", "e5\na1\n").contains("Couldn't save")
+
+    expect reply_to(first, "e4").starts_with("{holds_other("g")}Black plays e4.\n")
+    expect reply_to(first, "save h").starts_with("Saved to h.\n")
+    expect read_file("g") == "{two_people}e5 a1\n" and read_file("h") == "{two_people}e4\n"
+  })
+}
