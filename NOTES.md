@@ -18,6 +18,7 @@
 12. In a game of N rounds, each player adds exactly N patches.
 13. The computer's move is a best one, as far as its level looks, in the game of the length that I chose.
 14. Looking at a finished game never changes its file.
+15. A sitting never replaces something that it hasn't itself read or written.
 
 ## Other rules
 - A third of the river is logs. Without them it stays too thin to surround anything.
@@ -29,7 +30,9 @@
 - A preview shows at most 25 shifts, which is as many as a game of 16 rounds can have. It shows as many as were asked for, even if the game would be over by then.
 - Between two people, `undo` takes back one move, whoever made it. Once the last patch is placed, the game ends and can't be undone.
 - A hint is the move that the hard level would play.
-- A move or an undo is written before it's announced, so `Couldn't save to FILE.` comes just before the line that announces it. At the start, it comes after the opening lines. Each later move tries again.
+- A move or an undo is written before it's announced, so a warning that it wasn't saved comes just before the line that announces it. At the start, it comes after the opening lines.
+- Under the kept name, an empty file, a device, or the same record spelled another way is "something else". A folder or a pipe is a file that can't be read, and a link that leads nowhere is a missing one.
+- If a write fails after the record is in place, the sitting reads the file back, and knows it as its own. If it can't read it back either, that record counts as something else from then on.
 - Taking up an unfinished game rewrites its record in the usual form, with the present players.
 - A finished game is still refused a `--river` or a `--length` that isn't its own.
 - `save` compares names as they're spelled, so a game that's kept under `g.txt` is told that `./g.txt` already exists. It makes no folders, and doesn't expand `~`.

@@ -71,3 +71,15 @@ test "a save that fails at its very end leaves no file, and can be tried again" 
     expect seen.count("Couldn't save to h.txt.") == 1 and seen.count("Saved to h.txt.") == 1
   })
 }
+
+test "a write that fails at any step isn't later taken for someone else's" with scenarios {
+  fault = each("Disk.sync_yielding, 3", "Disk.sync_yielding, 4")
+  on_machine(() => {
+    seen = simulate(
+      replay: "error({fault}, failed(other))",
+      () => printed_by("{arguments} --game g.txt", "e5\n"),
+    )
+    expect seen.contains("Couldn't save to g.txt.\nBlack plays e5.")
+    expect seen.count("Couldn't save") == 1 and read_file("g.txt") == "{heading}e5 e4\na3\n"
+  })
+}

@@ -39,8 +39,9 @@ Add --round N to take up only the rounds before N, and try another line. FILE is
 then left alone, and nothing is kept until you save.
 
 Without --game or save, nothing is written. If a write fails, you're told so and
-play goes on. A record that's damaged or has an illegal move is refused, and so
-is any file of over 10,000 bytes.
+play goes on. The same goes if FILE has come to hold something else, which is
+left alone. A record that's damaged or has an illegal move is refused, and so is
+any file of over 10,000 bytes.
 
 REVIEWING A GAME
 Start with --review FILE to see which moves of a record gave points away, and

@@ -1,8 +1,5 @@
 // These tests keep games in files, and take them up again.
-import tasks
-import server/scenarios {
-  becomes_true, check_concurrent, read_file, set_disk_fault, start_command, write_file,
-}
+import server/scenarios { check_concurrent, read_file, set_disk_fault, write_file }
 import ./machine { on_machine, printed_by, refusal_of }
 import ./replay { finished_record }
 
@@ -227,33 +224,5 @@ test "a round needs a file that's there, and is sound all through" with scenario
 
     write_file("bad.txt", "river 7\nblack human\nbrown medium\ne5 a1\na2\n")
     expect refusal_of("--game bad.txt --round 1", 1).contains("move 3")
-  })
-}
-
-test "a second sitting may use a file that's in use, and the last write wins" with scenarios {
-  on_machine(() => {
-    first = start_command("--river 7 --brown human --length 2 --game g.txt", has_terminal: true)
-    expect becomes_true(1s, () => first.terminal_output().contains("to play"))
-
-    _ = printed_by("--game g.txt", "d5\na1\n")
-    expect read_file("g.txt") == "{two_people}length 2\nd5 a1\n"
-
-    first.type_text("e5\nq\n")
-    expect first.wait_for_exit(1s) == 0
-    expect read_file("g.txt") == "{two_people}length 2\ne5\n"
-  })
-}
-
-test "two sittings that write one file at once both succeed, and leave it whole" with scenarios {
-  on_machine(() => {
-    write_file("g.txt", two_people)
-    printed = simulate(
-      only: [],
-      () => tasks.map(["e5", "a1"], move => printed_by("--game g.txt", "{move}\n")),
-    )
-    expect printed.all(text => text.contains(" plays ") and not text.contains("Couldn't save"))
-
-    kept = read_file("g.txt") else panic("the game was lost")
-    expect ["e5\n", "a1\n", "e5 a1\n", "a1 e5\n"].any(moves => kept == two_people + moves)
   })
 }

@@ -3,6 +3,7 @@
 //
 // Plays one game, reading a command from each line of standard input, or judges a game's record.
 import cli
+import file_changes
 import io
 import system
 import ./game { Round, most_rounds }
@@ -48,7 +49,8 @@ claim before io.read(_, max_bytes) { max_bytes <= 10_000 }
 claim never uses files except [
   io.read,
   io.exists,
-  io.save,
+  io.stat,
+  file_changes.Snapshot.replace_if_unchanged,
   io.save_new,
   io.remove,
   io.stdin,
@@ -86,11 +88,12 @@ fn play(options: Options) {
   name = options.game?.text() else return session.run(new_game(options))
   if options.round is some(round) {
     earlier = rounds_before(round, taken_up(storage.load(name), options))
-    session.run(earlier, is_taken_up: true)
-  } else if storage.load_if_present(name) is some(found) {
-    session.run(taken_up(found, options), kept_as: name, is_taken_up: true)
-  } else {
-    session.run(new_game(options), kept_as: name)
+    return session.run(earlier, is_taken_up: true)
+  }
+
+  match storage.open(name) {
+    (file, some(found)) => session.run(taken_up(found, options), kept_in: file, is_taken_up: true)
+    (file, none) => session.run(new_game(options), kept_in: file)
   }
 }
 

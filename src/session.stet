@@ -7,20 +7,17 @@ import ./computer { Depth }
 import ./game { Refusal }
 import ./record { Record }
 import ./river { Shift }
-import ./storage
+import ./storage { HoldsOther, KeptFile }
 import ./view
 
 const help: Str = embed "help.txt"
 
 const hint_depth = 4
 
-type Session {
-  record: Record,
-  kept_as: Text?,  // The name of the file that the record is kept in.
-}
+type Session { record: Record, kept_in: KeptFile? }
 
 // Plays one game, until it ends or the player leaves.
-pub fn run(take record: Record, kept_as: Str? = none, is_taken_up: Bool = false) {
+pub fn run(take record: Record, take kept_in: KeptFile? = none, is_taken_up: Bool = false) {
   // Nothing that's been printed is held back while the computer thinks.
   claim before computer.choose(_, _, _) {
     after Console.print(_) returned _ { Stdout.flush called }
@@ -37,7 +34,7 @@ pub fn run(take record: Record, kept_as: Str? = none, is_taken_up: Bool = false)
 
   // Looking at a finished game writes no file.
   claim if (old record).game.to_move() is none {
-    storage.save never called and storage.save_new never called
+    KeptFile.save never called and storage.save_new never called
   }
 
   // Nothing else announces a move, or writes a file.
@@ -52,9 +49,11 @@ pub fn run(take record: Record, kept_as: Str? = none, is_taken_up: Bool = false)
     Console.print("Taken up after {record.moves.size.with_noun("move", "moves")}.")
   }
 
-  var session = Session { record, kept_as }, input = io.stdin()
-  if not session.record.is_finished() { session.keep() }
+  var session = Session { record, kept_in }, input = io.stdin()
+  if not session.record.is_finished() { _ = session.keep() }
   while session.record.game.to_move() is some(color) {
+    invariant session.record.game.rounds == rounds
+
     if session.record.player(color).depth is some(depth) {
       session.take_computer_turn(color, depth)
     } else if not session.take_human_turn(color, edit input) {
@@ -127,15 +126,16 @@ fn Session.show_position(self) {
 fn Session.play(edit self, color: Color, spot: Spot) {
   // A move isn't shown until it's in the file, or the player has been told that saving failed.
   claim before announce(_, _, _) {
-    if old @kept_as is some(name) {
-      report_unsaved(name) called or any storage.save(file, kept) returned _ {
-        file == name and kept.moves == old @record.moves + [spot]
-      }
+    if old @kept_in?.name is some(name) {
+      report_unsaved(name) called
+        or any KeptFile.save(file, kept) returned _ {
+          file.name == name and kept.moves == old @record.moves + [spot]
+        }
     }
   }
 
   ending = @record.play(spot)
-  @keep()
+  _ = @keep()
   announce(color, spot, ending)
 }
 
@@ -151,48 +151,52 @@ fn Session.undo(edit self) -> Bool {
   }
 
   @record = earlier
-  @keep()
+  _ = @keep()
   Console.print("The move is taken back.")
   true
 }
 
 // This comes before a move is announced, so that a kill can't lose a move that's been seen.
-fn Session.keep(self) {
-  claim before storage.save(name, _) { @kept_as == name }
+// Returns whether the record was written.
+fn Session.keep(edit self) -> Bool {
+  claim before KeptFile.save(file, _) { old @kept_in?.name == file.name }
 
-  name = @kept_as else return
-  storage.save(name, @record) catch _ { report_unsaved(name) }
+  edit file = @kept_in else return false
+  file.save(@record) catch error {
+    report_unsaved(file.name, holds_other: error is HoldsOther(_))
+    return false
+  }
+
+  true
 }
 
 fn Session.save(edit self, name: Str) {
   // It only replaces the file that the game is kept under, and only moves to one that it wrote.
-  claim before storage.save(replaced, _) { old @kept_as == replaced }
-  claim @kept_as
-    == if storage.save(name) returned _ or storage.save_new(name) returned _ {
-      name
-    } else {
-      old @kept_as
-    }
-
+  claim before KeptFile.save(replaced, _) { old @kept_in?.name == replaced.name }
+  claim @kept_in?.name == if storage.save_new(name) returned _ { name } else { old @kept_in?.name }
   claim @record == old @record
 
-  {
-    if @kept_as == name { storage.save(name, @record) } else { storage.save_new(name, @record) }
-  } catch error {
-    if error.reason == :exists {
-      Console.print("{name} already exists.")
-    } else {
-      report_unsaved(name)
-    }
+  if @kept_in?.name == name {
+    if not @keep() { return }
+  } else {
+    @kept_in = storage.save_new(name, @record) catch error {
+      if error.reason == :exists {
+        Console.print("{name} already exists.")
+      } else {
+        report_unsaved(name)
+      }
 
-    return
+      return
+    }
   }
 
-  @kept_as = name
   Console.print("Saved to {name}.")
 }
 
-fn report_unsaved(name: Str) { Console.print("Couldn't save to {name}.") }
+fn report_unsaved(name: Str, holds_other: Bool = false) {
+  why = if holds_other { ", which now holds something else" } else { "" }
+  Console.print("Couldn't save to {name}{why}.")
+}
 
 fn Session.finish(self) {
   Console.print("\nThat was the last round. The river runs on until it's clear.")

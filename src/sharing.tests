@@ -1,4 +1,5 @@
 // These tests change a kept file, or its folder, while the game is being played.
+import tasks
 import server/scenarios { main_host, read_file, set_disk_fault, write_file }
 import ./machine { make_folder, on_machine, printed_by, rename, reply_to, start_sitting }
 import ./replay { finished_record }
@@ -78,5 +79,25 @@ test "a forgotten sitting leaves another's game alone, and can save its own" wit
     expect reply_to(first, "e4").starts_with("{holds_other("g")}Black plays e4.\n")
     expect reply_to(first, "save h").starts_with("Saved to h.\n")
     expect read_file("g") == "{two_people}e5 a1\n" and read_file("h") == "{two_people}e4\n"
+  })
+}
+
+test "of two sittings that play in one file at once, neither wipes the other's move"
+    with scenarios {
+  moves = ["e5", "a1"]
+  on_machine(() => {
+    if each(true, false) { write_file("g", two_people) }
+    printed = simulate(
+      only: [],
+      () => tasks.map(moves, move => printed_by("{arguments} --game g", "{move}\n")),
+    )
+    expect printed.all(text => text.contains(" plays ") and not text.contains("save to g."))
+
+    // The file has just the moves that came with no warning, and there's at least one.
+    kept = read_file("g") else panic("the game was lost")
+    expect ["e5\n", "a1\n", "e5 a1\n", "a1 e5\n"].any(played => kept == two_people + played)
+    for at, move in moves {
+      expect kept.contains(move) == not printed[at].contains(holds_other("g"))
+    }
   })
 }

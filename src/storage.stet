@@ -1,34 +1,82 @@
 // Records in files. A file goes by the name that the player gave it.
+import file_changes { Snapshot }
 import io
 import system
 import ./record { Flaw, Record, most_bytes }
 
 pub data BadRecord { name: Text, flaw: Flaw }
 
-pub fn load(name: Str) -> Record {
-  bytes = io.read(path(name), most_bytes) catch io.Error { reason: :too_large, .. } {
-    fail BadRecord { name, flaw: :too_large }
+// A kept file wasn't written, since it holds something that this sitting didn't read or put there.
+pub data HoldsOther {}
+
+// The file that a game is kept in.
+pub type KeptFile {
+  pub readonly name: Text,
+  known: List<u8>?,  // What this sitting took its game up from, or last put there.
+}
+
+pub fn load(name: Str) -> Record { parse(name, read(name)) }
+
+// Returns the file to keep a game in, and the game that's there, if there's one.
+pub fn open(name: Str) -> (KeptFile, Record?) {
+  bytes = read(name) catch io.Error { reason: :missing | :not_folder, .. } {
+    return (KeptFile { name, known: none }, none)
   }
 
+  (KeptFile { name, known: bytes }, parse(name, bytes))
+}
+
+fn read(name: Str) -> List<u8> {
+  io.read(path(name), most_bytes) catch io.Error { reason: :too_large, .. } {
+    fail BadRecord { name, flaw: :too_large }
+  }
+}
+
+fn parse(name: Str, bytes: [u8]) -> Record {
   record.parse(bytes.utf8_lossy()) catch flaw { fail BadRecord { name, flaw } }
 }
 
-pub fn load_if_present(name: Str) -> Record? {
-  load(name) catch io.Error { reason: :missing | :not_folder, .. } { return none }
-}
-
 // Whatever stops this, the file has the old record or the new one, and never a part.
-pub fn save(name: Str, kept: Record) { io.save(path(name), kept.text()) }
+pub fn KeptFile.save(edit self, kept: Record) {
+  (file, bytes) = (path(@name), kept.text().into_bytes())
+  found = contents(file)
+  if found is not none and found != @known { fail HoldsOther {} }
 
-// The same, but fails with `:exists` if the name is taken, even by a sitting that saves just then.
-pub fn save_new(name: Str, kept: Record) {
-  (file, text) = (path(name), kept.text())
-  if io.exists(file) { fail io.error(file, :exists) }
-  io.save_new(file, text) catch error {
-    // A disk can fail after the file has its name, and a failed save has to change nothing.
-    if error.reason != :exists and io.read(file, most_bytes) == text.bytes { io.remove(file) }
+  // This looks again just before it writes, and takes turns with other sittings.
+  Snapshot { bytes: found }.replace_if_unchanged(file, bytes) catch error {
+    if error.reason == :changed { fail HoldsOther {} }
+
+    // A disk can fail after the record is in place, and the next save mustn't take it for
+    // another's.
+    if contents(file) == bytes { @known = bytes }
     fail error
   }
+
+  @known = bytes
+}
+
+// Returns none if the file is missing. A device or a pipe isn't read, as that could wait forever.
+fn contents(file: Path) -> List<u8>? {
+  match (try io.stat(file)).kind {
+    :file => io.read(file, most_bytes) catch io.Error { reason: :too_large, .. } {
+      fail HoldsOther {}
+    }
+    :char_device | :block_device => fail HoldsOther {}
+    else => fail io.error(file, :not_file)
+  }
+}
+
+// Fails with `:exists` if the name is taken, even by a sitting that saves just then.
+pub fn save_new(name: Str, kept: Record) -> KeptFile {
+  (file, bytes) = (path(name), kept.text().into_bytes())
+  if io.exists(file) { fail io.error(file, :exists) }
+  io.save_new(file, bytes) catch error {
+    // A disk can fail after the file has its name, and a failed save has to change nothing.
+    if error.reason != :exists and io.read(file, most_bytes) == bytes { io.remove(file) }
+    fail error
+  }
+
+  KeptFile { name, known: bytes }
 }
 
 // Only the player names a file, and it may be anywhere that they can write.

@@ -51,3 +51,31 @@ for option in --game --review; do
     grep -qF "$name: it's over the limit of 10,000 bytes" error
   done
 done
+
+# Plays e5 in a game that's kept in g, after running a command that puts something else there.
+play_after() {
+  rm -rf g typed shown && mkfifo typed shown
+  "$PROGRAM" --river 7 --brown human --game g < typed > shown &
+  exec 4> typed 3< shown
+  while read -r line <&3; do case $line in *'to play'*) break ;; esac; done
+  rm g && "$@"
+  echo e5 >&4 && exec 4>&-
+  cat <&3 > out
+  wait $!
+}
+
+# What's huge or endless is left alone, and the game doesn't wait for a pipe.
+for target in huge.txt /dev/zero; do
+  play_after ln -s "$target" g
+  test "$(head -n 1 out)" = "Couldn't save to g, which now holds something else."
+done
+test "$(wc -c < huge.txt)" = 10000000
+for make in mkfifo mkdir; do
+  play_after "$make" g
+  test "$(head -n 1 out)" = "Couldn't save to g."
+done
+
+# A link that leads nowhere counts as a missing file.
+play_after ln -s linked.txt g
+test "$(head -n 1 out)" = 'Black plays e5.'
+test "$(tail -n 1 linked.txt)" = e5
