@@ -19,6 +19,11 @@ pub fn load(name: Str) -> Record { parse(name, read(name)) }
 
 // Returns the file to keep a game in, and the game that's there, if there's one.
 pub fn open(name: Str) -> (KeptFile, Record?) {
+  claim if succeeds {
+    result.0.name == name
+      and if result.0.known is some(known) { io.read returned known } else { result.1 is none }
+  }
+
   bytes = read(name) catch io.Error { reason: :missing | :not_folder, .. } {
     return (KeptFile { name, known: none }, none)
   }
@@ -38,6 +43,24 @@ fn parse(name: Str, bytes: [u8]) -> Record {
 
 // Whatever stops this, the file has the old record or the new one, and never a part.
 pub fn KeptFile.save(edit self, kept: Record) {
+  // It only asks to replace what the sitting knows, or to fill a name that's free.
+  claim before Snapshot.replace_if_unchanged(expected, _, _, _) {
+    expected.bytes is none or expected.bytes == old @known
+  }
+
+  // Finding something else there doesn't make it known. Only a record that it tried to write can
+  // be.
+  claim @known == old @known
+    or any Snapshot.replace_if_unchanged(_, _, written, _) returned _ { @known == written }
+    or any Snapshot.replace_if_unchanged(_, _, written, _) failed _ { @known == written }
+
+  // If it succeeds, the record was written, and the next save will know it.
+  claim if succeeds {
+    any Snapshot.replace_if_unchanged(_, _, written, _) returned _ {
+      written == kept.text().bytes and @known == written
+    }
+  }
+
   (file, bytes) = (path(@name), kept.text().into_bytes())
   found = contents(file)
   if found is not none and found != @known { fail HoldsOther {} }
@@ -68,6 +91,10 @@ fn contents(file: Path) -> List<u8>? {
 
 // Fails with `:exists` if the name is taken, even by a sitting that saves just then.
 pub fn save_new(name: Str, kept: Record) -> KeptFile {
+  claim if succeeds {
+    any io.save_new(_, written, _) returned _ { result.name == name and result.known == written }
+  }
+
   (file, bytes) = (path(name), kept.text().into_bytes())
   if io.exists(file) { fail io.error(file, :exists) }
   io.save_new(file, bytes) catch error {
