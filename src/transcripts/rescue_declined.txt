@@ -1,0 +1,57 @@
+Where Two Rivers Meet, on river 15. Type help for the rules.
+Black (X): human. Brown (O): hard.
+Couldn't save to none/g.txt.
+
+Round 1 of 2
+       Now                     After the next shift
+       1 2 3 4 5 6 7 8 9 10    1 2 3 4 5 6 7 8 9 10    Lane   Points for
+       --- Black's bank ---    --- Black's bank ---    moves  X    O
+a >    = . . = . ~ = ~ = ~     . = . . = ~ ~ = ~ =     1      1    5
+b >>   . . . = . ~ = ~ ~ =     . = . . . = ~ ~ = ~     2      2    4
+c >>>  = . . = . = ~ ~ ~ =     . . . = . ~ = ~ = ~     3      3    3
+d >>   . . . = . ~ = ~ ~ =     . = . . . = ~ ~ = ~     2      4    2
+e >    . . = . . ~ = ~ = ~     = . . = . ~ ~ = ~ =     1      5    1
+       --- Brown's bank ---    --- Brown's bank ---
+Black (X): 0 points. Placed 0 = 0 scored + 0 absorbed + 0 in the river.
+Brown (O): 0 points. Placed 0 = 0 scored + 0 absorbed + 0 in the river.
+Black (X) to play, with one reply before the shift.
+Couldn't save to none/g.txt.
+Black plays d2.
+Couldn't save to none/g.txt.
+Brown plays a5.
+The river shifts.
+Couldn't save to none/g.txt.
+Brown plays a1.
+
+Round 2 of 2
+       Now                     After the next shift
+       1 2 3 4 5 6 7 8 9 10    1 2 3 4 5 6 7 8 9 10    Lane   Points for
+       --- Black's bank ---    --- Black's bank ---    moves  X    O
+a >    O = . . = O ~ = ~ =     . O = . . = O ~ = ~     1      1    5
+b >>   . = . . . = ~ ~ = ~     . = . = . ~ ~ = ~ ~     2      2    4
+c >>>  . . . = . ~ = ~ = ~     . . = . . ~ = ~ ~ =     3      3    3
+d >>   . = . X . = ~ ~ = ~     = . . = . X ~ = ~ ~     2      4    2
+e >    = . . = . ~ ~ = ~ =     . = . . = ~ ~ ~ = ~     1      5    1
+       --- Brown's bank ---    --- Brown's bank ---
+Black (X): 0 points. Placed 1 = 0 scored + 0 absorbed + 1 in the river.
+Brown (O): 0 points. Placed 2 = 0 scored + 0 absorbed + 2 in the river.
+Black (X) to play, and then the river shifts.
+Couldn't save to none/g.txt.
+Black plays d1.
+The river shifts.
+
+That was the last round. The river runs on until it's clear.
+The river shifts.
+The river shifts.
+The river shifts. Black scores 4.
+The river shifts. Black scores 4. Brown scores 5.
+The river shifts.
+The river shifts.
+The river shifts.
+The river shifts.
+The river shifts. Brown scores 5.
+
+Black (X): 8 points. Placed 2 = 2 scored + 0 absorbed + 0 in the river.
+Brown (O): 10 points. Placed 2 = 2 scored + 0 absorbed + 0 in the river.
+Brown wins, 10 to 8.
+This game isn't saved. Type save FILE to keep it, or quit.
