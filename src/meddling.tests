@@ -1,7 +1,10 @@
 // Makes up sittings during which others change the files, and checks each reply and each file.
 import server/scenarios { HostProcess, main_host, read_file, remove_file, write_file }
+import ./game { Round }
 import ./machine { make_folder, on_machine, rename, reply_to, start_sitting }
 import ./record { Record }
+
+const offer = "This game isn't saved. Type save FILE to keep it, or quit.\n"
 
 type Name = g | h
 
@@ -22,6 +25,7 @@ data World {
   known: Text? = none,
   files: Map<Name, Text> = Map(),
   drive: Drive = :ready,
+  is_saved: Bool = false,  // Whether the latest write of the kept file worked.
 }
 
 fn World.real_name(self, name: Name) -> Text {
@@ -30,6 +34,7 @@ fn World.real_name(self, name: Name) -> Text {
 
 // Returns the warning that's due, if there's one.
 fn World.keep(edit self) -> Text {
+  @is_saved = false
   if @drive != :ready { return "Couldn't save to usb/{@kept_as.name}.\n" }
   if @files.has(@kept_as) and @files.get(@kept_as) != @known {
     return "Couldn't save to usb/{@kept_as.name}, which now holds something else.\n"
@@ -37,6 +42,7 @@ fn World.keep(edit self) -> Text {
 
   @files[@kept_as] = @record.text()
   @known = @record.text()
+  @is_saved = true
   ""
 }
 
@@ -98,6 +104,7 @@ fn World.take_step(edit self, sitting: HostProcess, step: Step) {
       @expect_reply(sitting, spot.name(), "{warning}{color.title} plays {spot.name()}.\n")
     }
     :undo => {
+      if @record.is_finished() { return @expect_reply(sitting, "undo", offer) }
       @record = @record.undone() else return
       warning = @keep()
       @expect_reply(sitting, "undo", "{warning}The move is taken back.\n")
@@ -112,18 +119,19 @@ fn World.take_step(edit self, sitting: HostProcess, step: Step) {
   }
 }
 
-test "a sitting writes its file just when that's missing, or holds what it last read or wrote" (
-  start: Start,
-  steps: List<Step>,
-) with scenarios {
+// Plays the steps, until they run out or the sitting should have ended.
+fn expect_as_modeled(rounds: Round, start: Start, steps: [Step]) {
   on_machine(() => {
-    var world = World { record: Record(7, :human, :human) }
+    var world = World { record: Record(7, :human, :human, rounds) }
     make_folder("usb")
-    if start != :new_game { world.put(:g, "\u{feff}RIVER 7 black human brown human") }
+    if start != :new_game {
+      world.put(:g, "\u{feff}RIVER 7 black human brown human length {rounds}")
+    }
+
     if start == :taken_up { world.known = world.files.get(:g) }
     if start == :unplugged_over_a_game { world.set_drive(:unplugged) }
 
-    sitting = start_sitting("--river 7 --brown human --game usb/g")
+    sitting = start_sitting("--river 7 --brown human --length {rounds} --game usb/g")
     expect sitting.stdout().contains(".\n{world.keep()}\nRound 1 ")
 
     for step in steps {
@@ -132,7 +140,29 @@ test "a sitting writes its file just when that's missing, or holds what it last 
         expect read_file(world.real_name(name)) == world.files.get(name)
       }
 
-      if world.record.is_finished() { break }
+      is_finished = world.record.is_finished()
+      expect sitting.stdout().ends_with(offer) == (is_finished and not world.is_saved)
+      expect (sitting.exit_code() is not none) == (is_finished and world.is_saved)
+      if sitting.exit_code() is some(code) {
+        expect code == 0 and read_file(world.real_name(world.kept_as)) == world.record.text()
+        break
+      }
     }
   })
+}
+
+test "a sitting writes its file just when that's missing, or holds what it last read or wrote" (
+  start: Start,
+  steps: List<Step>,
+) with scenarios {
+  expect_as_modeled(16, start, steps)
+}
+
+test "a kept game only ends by itself once it's in its file, and until then offers to save" (
+  start: Start,
+  before: List<Step>,
+  after: List<Step>,
+) with scenarios {
+  last_round: List<Step> = [:move, :move]
+  expect_as_modeled(1, start, before + last_round + after)
 }
