@@ -19,13 +19,14 @@
 13. The computer's move is a best one, as far as its level looks, in the game of the length that I chose.
 14. Looking at a finished game never changes its file.
 15. A sitting never replaces something that it hasn't itself read or written.
+16. A game that's being kept never ends unsaved without a chance to save it.
 
 ## Other rules
 - A third of the river is logs. Without them it stays too thin to surround anything.
 - Placing a patch never captures. An absorbed patch leaves the river, and scores for nobody.
 - Brown gets no compensation for Black's having the last patch.
 - Commands ignore case and surrounding spaces, but a file's name keeps its case. An empty line shows the board again.
-- `quit` and the end of input both leave the game unfinished at once, with exit code 0. `quit` doesn't ask first.
+- `quit` and the end of input both leave the game unfinished at once, with exit code 0. `quit` doesn't ask first, even if the last move wasn't saved.
 - A wrong option exits with 2, and input that can't be read exits with 1.
 - A preview shows at most 25 shifts, which is as many as a game of 16 rounds can have. It shows as many as were asked for, even if the game would be over by then.
 - Between two people, `undo` takes back one move, whoever made it. Once the last patch is placed, the game ends and can't be undone.

@@ -40,8 +40,9 @@ then left alone, and nothing is kept until you save.
 
 Without --game or save, nothing is written. If a write fails, you're told so and
 play goes on. The same goes if FILE has come to hold something else, which is
-left alone. A record that's damaged or has an illegal move is refused, and so is
-any file of over 10,000 bytes.
+left alone. If the game's last move wasn't saved, you can still save after the
+result. A record that's damaged or has an illegal move is refused, and so is any
+file of over 10,000 bytes.
 
 REVIEWING A GAME
 Start with --review FILE to see which moves of a record gave points away, and

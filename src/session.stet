@@ -14,7 +14,11 @@ const help: Str = embed "help.txt"
 
 const hint_depth = 4
 
-type Session { record: Record, kept_in: KeptFile? }
+type Session {
+  record: Record,
+  kept_in: KeptFile?,
+  is_unsaved: Bool = false,  // The game is being kept, but the latest try to keep it failed.
+}
 
 // Plays one game, until it ends or the player leaves.
 pub fn run(take record: Record, take kept_in: KeptFile? = none, is_taken_up: Bool = false) {
@@ -50,7 +54,7 @@ pub fn run(take record: Record, take kept_in: KeptFile? = none, is_taken_up: Boo
   }
 
   var session = Session { record, kept_in }, input = io.stdin()
-  if not session.record.is_finished() { _ = session.keep() }
+  if not session.record.is_finished() { session.keep() }
   while session.record.game.to_move() is some(color) {
     invariant session.record.game.rounds == rounds
 
@@ -63,6 +67,7 @@ pub fn run(take record: Record, take kept_in: KeptFile? = none, is_taken_up: Boo
   }
 
   session.finish()
+  session.offer_to_save(edit input)
 }
 
 fn Session.take_computer_turn(edit self, color: Color, depth: Depth) {
@@ -135,7 +140,7 @@ fn Session.play(edit self, color: Color, spot: Spot) {
   }
 
   ending = @record.play(spot)
-  _ = @keep()
+  @keep()
   announce(color, spot, ending)
 }
 
@@ -151,23 +156,21 @@ fn Session.undo(edit self) -> Bool {
   }
 
   @record = earlier
-  _ = @keep()
+  @keep()
   Console.print("The move is taken back.")
   true
 }
 
 // This comes before a move is announced, so that a kill can't lose a move that's been seen.
-// Returns whether the record was written.
-fn Session.keep(edit self) -> Bool {
+fn Session.keep(edit self) {
   claim before KeptFile.save(file, _) { old @kept_in?.name == file.name }
 
-  edit file = @kept_in else return false
+  edit file = @kept_in else return
+  @is_unsaved = false
   file.save(@record) catch error {
     report_unsaved(file.name, holds_other: error is HoldsOther(_))
-    return false
+    @is_unsaved = true
   }
-
-  true
 }
 
 fn Session.save(edit self, name: Str) {
@@ -177,7 +180,8 @@ fn Session.save(edit self, name: Str) {
   claim @record == old @record
 
   if @kept_in?.name == name {
-    if not @keep() { return }
+    @keep()
+    if @is_unsaved { return }
   } else {
     @kept_in = storage.save_new(name, @record) catch error {
       if error.reason == :exists {
@@ -188,6 +192,8 @@ fn Session.save(edit self, name: Str) {
 
       return
     }
+
+    @is_unsaved = false
   }
 
   Console.print("Saved to {name}.")
@@ -204,6 +210,24 @@ fn Session.finish(self) {
   while last.run_on() is some(shift) { report(shift) }
   Console.print("\n{view.accounts(last.river)}")
   Console.print(view.outcome(last))
+}
+
+// Gives an unsaved game a last chance, until it's saved or the player leaves.
+fn Session.offer_to_save(edit self, edit input: io.Reader) {
+  while @is_unsaved {
+    Console.print("This game isn't saved. Type save FILE to keep it, or quit.")
+    line = input.read_line() else return
+    typed = command.parse(system.decode_file_name(line)) catch mistake {
+      if mistake == :no_file { Console.print(mistake.message) }
+      continue
+    }
+
+    match typed {
+      :save(name) => @save(name)
+      :quit => return
+      else => {}
+    }
+  }
 }
 
 // A capture gets a picture, since the board has no trace of it afterward.
