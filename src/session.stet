@@ -36,6 +36,11 @@ pub fn run(take record: Record, take kept_in: KeptFile? = none, is_taken_up: Boo
       and ended.record.game.river.brown.placed == rounds
   }
 
+  // If the game is unsaved at its result, the player is asked for another line.
+  claim after Session.finish(ended) returned _ {
+    not ended.is_unsaved or io.Reader.read_line called
+  }
+
   // Looking at a finished game writes no file.
   claim if (old record).game.to_move() is none {
     KeptFile.save never called and storage.save_new never called
@@ -139,6 +144,9 @@ fn Session.play(edit self, color: Color, spot: Spot) {
     }
   }
 
+  // A kept game counts as unsaved just when this move didn't reach its file.
+  claim if succeeds and old @kept_in is not none { @is_unsaved == (KeptFile.save never returned _) }
+
   ending = @record.play(spot)
   @keep()
   announce(color, spot, ending)
@@ -214,6 +222,14 @@ fn Session.finish(self) {
 
 // Gives an unsaved game a last chance, until it's saved or the player leaves.
 fn Session.offer_to_save(edit self, edit input: io.Reader) {
+  // It only gives up on an unsaved game when the player leaves.
+  claim if succeeds and old @is_unsaved {
+    KeptFile.save returned _
+      or storage.save_new returned _
+      or command.parse returned :quit
+      or io.Reader.read_line returned none
+  }
+
   while @is_unsaved {
     Console.print("This game isn't saved. Type save FILE to keep it, or quit.")
     line = input.read_line() else return
