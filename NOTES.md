@@ -1,7 +1,7 @@
 # Notes
 
 ## Open questions about the spec
-- **Should `--length` be able to shorten or lengthen a game that's taken up?** Today it can't, even with `--round`: a length that isn't the record's is refused, as a river is.
+- **Should leaving in mid-game also offer to save, if the last move wasn't saved?** Today it doesn't, since the offer is to come after the result. Rule 16 is taken to be about a game that's played to its end: before that, the player has had the warning, and a prompt at which to `save`.
 
 ## Rules that must always hold
 1. Each lane moves exactly its posted distance every round.
@@ -24,7 +24,7 @@
 ## Other rules
 - A third of the river is logs. Without them it stays too thin to surround anything.
 - Placing a patch never captures. An absorbed patch leaves the river, and scores for nobody.
-- Brown gets no compensation for Black's having the last patch.
+- Black has the last patch in a game of even length, and Brown in one of odd length. Nobody gets compensation.
 - Commands ignore case and surrounding spaces, but a file's name keeps its case. An empty line shows the board again.
 - `quit` and the end of input both leave the game unfinished at once, with exit code 0. `quit` doesn't ask first, even if the last move wasn't saved.
 - A wrong option exits with 2, and input that can't be read exits with 1.

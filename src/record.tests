@@ -115,3 +115,10 @@ test "the first bad move is refused by its number" {
 test "no text causes a panic" (text: Text) {
   _ = parse(each("", heading, "{heading}length ") + text) catch _ { return }
 }
+
+test "a record that's cut short, but still reads as one, is taken as it reads" {
+  whole = "{heading}length 12\ne5 a1\n"
+  (cut, rounds, moves) = each((4, 12, 1), (8, 1, 0), (16, 16, 0))
+  record = parse(whole[..whole.size - cut])
+  expect record.game.rounds == rounds and record.moves.size == moves
+}
