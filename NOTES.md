@@ -35,7 +35,7 @@
 - Under the kept name, an empty file, a device, or the same record spelled another way is "something else". A folder or a pipe is a file that can't be read, and a link that leads nowhere is a missing one.
 - If a write fails after the record is in place, the sitting reads the file back, and knows it as its own. If it can't read it back either, that record counts as something else from then on.
 - Taking up an unfinished game rewrites its record in the usual form, with the present players.
-- A finished game is still refused a `--river` or a `--length` that isn't its own.
+- A `--river` or a `--length` that isn't the record's is refused, even for a finished game.
 - `save` compares names as they're spelled, so a game that's kept under `g.txt` is told that `./g.txt` already exists. It makes no folders, and doesn't expand `~`.
 - A record has reached a round once all the rounds before it are complete, even if it has no move in that round. It never reaches a round after its last.
 - A record gives its length only if that's under 16, so a full game's record is the same with or without `--length 16`. `length 16` is accepted in reading.

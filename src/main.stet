@@ -43,7 +43,8 @@ Options is cli.Cli {
   judge as "--judge LEVEL"
 }
 
-// No file is read past the limit that README.md gives, whatever it's read for.
+// No file is read past the limit that README.md gives, whatever it's read for. The list rules
+// out other ways to read one.
 claim before io.read(_, max_bytes) { max_bytes <= 10_000 }
 
 claim never uses files except [

@@ -48,8 +48,7 @@ pub fn KeptFile.save(edit self, kept: Record) {
     expected.bytes is none or expected.bytes == old @known
   }
 
-  // Finding something else there doesn't make it known. Only a record that it tried to write can
-  // be.
+  // It only comes to know a record that it tried to write, and not whatever it finds there.
   claim @known == old @known
     or any Snapshot.replace_if_unchanged(_, _, written, _) returned _ { @known == written }
     or any Snapshot.replace_if_unchanged(_, _, written, _) failed _ { @known == written }
@@ -69,8 +68,7 @@ pub fn KeptFile.save(edit self, kept: Record) {
   Snapshot { bytes: found }.replace_if_unchanged(file, bytes) catch error {
     if error.reason == :changed { fail HoldsOther {} }
 
-    // A disk can fail after the record is in place, and the next save mustn't take it for
-    // another's.
+    // A disk can fail after the record is in place, and the next save has to know it.
     if contents(file) == bytes { @known = bytes }
     fail error
   }
