@@ -83,3 +83,27 @@ test "a write that fails at any step isn't later taken for someone else's" with 
     expect seen.count("Couldn't save") == 1 and read_file("g.txt") == "{heading}e5 e4\na3\n"
   })
 }
+
+// The sync is the one after the record is in place, and the read is the look that follows it.
+test "a record that can't be read back after a failed write counts as something else"
+    with scenarios {
+  on_machine(() => {
+    seen = simulate(
+      replay: "error(Disk.sync_yielding, 4, failed(other)), error(Fs.read, 5, failed(other))",
+      () => printed_by("--river 7 --brown human --game g.txt", "e5\na1\n"),
+    )
+    expect seen.contains("Couldn't save to g.txt.\nBlack plays e5.")
+    expect seen.contains("to g.txt, which now holds something else.\nBrown plays a1.")
+  })
+}
+
+test "a new file that can't be read back after a failed save isn't removed" with scenarios {
+  on_machine(() => {
+    seen = simulate(
+      replay: "error(Disk.sync_yielding, 2, failed(other)), error(Fs.read, 1, failed(other))",
+      () => printed_by(arguments, "save h.txt\nsave h.txt\n"),
+    )
+    expect seen.lines().filter(line => line.contains("h.txt"))
+      == ["Couldn't save to h.txt.", "h.txt already exists."]
+  })
+}

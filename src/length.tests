@@ -2,7 +2,7 @@
 import server/scenarios { read_file, write_file }
 import ./game
 import ./machine { on_machine, printed_by, refusal_of }
-import ./replay { finished_record }
+import ./replay { finished_record, three_round_record }
 
 const one_round: Str = embed "transcripts/one_round.txt"
 const three_rounds: Str = embed "transcripts/three_rounds.txt"
@@ -89,7 +89,8 @@ test "a short game goes on from any move as if it had never been broken off" wit
 
 test "a length that isn't the record's is refused" with scenarios {
   short = "{two_people}length 3\ne5\n"
-  (record, rounds, asked) = each((finished_record, 16, 15), (short, 3, 2), (short, 3, 16))
+  (record, rounds, asked) =
+    each((finished_record, 16, 15), (three_round_record, 3, 4), (short, 3, 2), (short, 3, 16))
   options = "--length {asked} {each("", "--round 1")}"
   on_machine(() => {
     write_file("g.txt", record)
@@ -105,5 +106,13 @@ test "another line has the record's length, and can't start after its last round
     expect printed_by("--game g.txt --round 2", "save line.txt\n").contains("\nRound 2 of 2\n")
     expect read_file("line.txt") == "{two_people}length 2\ne5 a1\n"
     expect refusal_of("--game g.txt --round 3", 2).contains("which is 2")
+  })
+}
+
+test "a finished game has no round after its last" with scenarios {
+  on_machine(() => {
+    write_file("three.txt", three_round_record)
+    expect refusal_of("--game three.txt --round 4", 2).contains("--round")
+    expect read_file("three.txt") == three_round_record
   })
 }

@@ -22,6 +22,9 @@ fn transcript(arguments: Str, input: Str) -> Text {
   printed
 }
 
+const watched: Str = embed "transcripts/watched.txt"
+const mistakes: Str = embed "transcripts/mistakes.txt"
+const two_rounds: Str = embed "transcripts/two_rounds.txt"
 const two_people = "--river 1 --brown human"
 
 test "two people can play a whole game" with scenarios {
@@ -88,6 +91,23 @@ test "a refused move is explained, and costs no turn" with scenarios {
     {prompt}
     Black plays c3.
     """)
+}
+
+test "each kind of mistake gets its own reply" with scenarios {
+  typed = "a6\na3\nf1\npreview 26\ntry\ntry a3\n T E5 1\nu\n\n"
+  on_machine(() => { expect printed_by("--river 7 --length 2", typed) == mistakes })
+}
+
+test "both colors can lose a patch in the last round" with scenarios {
+  on_machine(() => {
+    expect printed_by("--river 7 --brown human --length 2", "d2\nc2\nd3\nc2\n") == two_rounds
+  })
+}
+
+test "a game between computers shows each round" with scenarios {
+  on_machine(() => {
+    expect printed_by("--river 15 --black hard --brown hard --length 2") == watched
+  })
 }
 
 test "quitting and the end of input both leave the game" with scenarios {

@@ -5,6 +5,7 @@ import ./machine { on_machine, printed_by, refusal_of }
 import ./replay { random_record }
 
 const marked: Str = embed "transcripts/marked.txt"
+const cut_short: Str = embed "transcripts/cut_short.txt"
 const mark = "\u{feff}"
 
 test "a record with a byte order mark is taken up, and is written without it" with scenarios {
@@ -12,6 +13,14 @@ test "a record with a byte order mark is taken up, and is written without it" wi
     write_file("marked.txt", "{mark}river 7\r\nblack human\r\nbrown human\r\ne5 a1\r\n")
     expect printed_by("--game marked.txt", "a3\nq\n") == marked
     expect read_file("marked.txt") == "river 7\nblack human\nbrown human\ne5 a1\na3\n"
+  })
+}
+
+test "a record that's cut short is played at the length that it gives" with scenarios {
+  on_machine(() => {
+    write_file("cut.txt", "river 7\nblack human\nbrown human\nlength 1")
+    expect printed_by("--game cut.txt", "e5\na1\n") == cut_short
+    expect read_file("cut.txt") == "river 7\nblack human\nbrown human\nlength 1\ne5 a1\n"
   })
 }
 

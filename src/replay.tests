@@ -57,6 +57,9 @@ pub const finished_record = """
 
   """
 
+// The record of a whole game of three rounds.
+pub const three_round_record = "river 15\nblack human\nbrown human\nlength 3\nc2 d1\nb1 d5\nd3 c1\n"
+
 // The record of `count` moves that two people chose at random.
 pub fn random_record(river_number: Int, count: Int, rounds: Round = 16) -> Record {
   var record = Record(river_number, :human, :human, rounds), rng = random.new(river_number)

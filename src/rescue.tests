@@ -5,6 +5,7 @@ import ./machine { on_machine, printed_by }
 const rescued: Str = embed "transcripts/rescued.txt"
 const rescue_declined: Str = embed "transcripts/rescue_declined.txt"
 const saved_in_time: Str = embed "transcripts/saved_in_time.txt"
+const left_unsaved: Str = embed "transcripts/left_unsaved.txt"
 const one_round = "--river 7 --brown human --length 1 --game none/g.txt"
 const drawn = "river 7\nblack human\nbrown human\nlength 1\ne5 a1\n"
 const offer = "This game isn't saved. Type save FILE to keep it, or quit.\n"
@@ -59,5 +60,13 @@ test "a game that isn't being kept just ends, even after a save has failed" with
     write_file("drawn.txt", drawn)
     expect printed_by(options, "e5\nsave none/g.txt\na1\nsave h.txt\n").ends_with("5 to 5.\n")
     expect read_file("h.txt") is none
+  })
+}
+
+test "leaving in mid-game doesn't offer to save" with scenarios {
+  on_machine(() => {
+    expect printed_by("--river 7 --brown human --game none/g.txt", "e5\nq\nsave late.txt\n")
+      == left_unsaved
+    expect read_file("none/g.txt") is none and read_file("late.txt") is none
   })
 }

@@ -1,7 +1,7 @@
 import server/scenarios { read_file, write_file }
 import ./machine { on_machine, printed_by, refusal_of }
 import ./model_review
-import ./replay { black_wins, finished_record, random_record, record_after }
+import ./replay { black_wins, finished_record, random_record, record_after, three_round_record }
 
 test "a review names each costly move, and the earliest of the costliest" with scenarios {
   on_machine(() => {
@@ -35,6 +35,23 @@ test "another level can judge an unfinished game, which is left as it was" with 
 
       """
     expect read_file("short.txt") == untidy
+  })
+}
+
+test "a short game's review covers its last round" with scenarios {
+  on_machine(() => {
+    write_file("three.txt", three_round_record)
+    expect printed_by("--review three.txt") == """
+      Round 1: Black's c2 cost 2. Better was e5.
+      Round 1: Brown's d1 cost 3. Better was a5.
+      Round 2: Brown's b1 cost 4. Better was b4.
+      Round 2: Black's d5 cost 1. Better was e5.
+      Round 3: Brown's c1 cost 2. Better was a4.
+      Black gave away 3, most in round 1.
+      Brown gave away 9, most in round 2.
+
+      """
+    expect read_file("three.txt") == three_round_record
   })
 }
 
