@@ -59,7 +59,7 @@ claim never uses files except [
 ]
 
 // A file is only ever replaced by a KeptFile, which knows what the sitting has read or written.
-claim never uses file_changes.Snapshot.replace_if_unchanged except [storage.KeptFile.save]
+claim never uses file_changes.Snapshot.replace_if_unchanged except [storage.KeptFile.write]
 
 // A river that's chosen at random gets a number that's short enough to note down.
 const random_rivers = 99_999

@@ -43,7 +43,7 @@ pub fn run(take record: Record, take kept_in: KeptFile? = none, is_taken_up: Boo
 
   // Looking at a finished game writes no file.
   claim if (old record).game.to_move() is none {
-    KeptFile.save never called and storage.save_new never called
+    KeptFile.write never called and storage.write_new never called
   }
 
   // Nothing else announces a move, or writes a file.
@@ -138,14 +138,16 @@ fn Session.play(edit self, color: Color, spot: Spot) {
   claim before announce(_, _, _) {
     if old @kept_in?.name is some(name) {
       report_unsaved(name) called
-        or any KeptFile.save(file, kept) returned _ {
+        or any KeptFile.write(file, kept) returned _ {
           file.name == name and kept.moves == old @record.moves + [spot]
         }
     }
   }
 
   // A kept game counts as unsaved just when this move didn't reach its file.
-  claim if succeeds and old @kept_in is not none { @is_unsaved == (KeptFile.save never returned _) }
+  claim if succeeds and old @kept_in is not none {
+    @is_unsaved == (KeptFile.write never returned _)
+  }
 
   ending = @record.play(spot)
   @keep()
@@ -171,11 +173,11 @@ fn Session.undo(edit self) -> Bool {
 
 // This comes before a move is announced, so that a kill can't lose a move that's been seen.
 fn Session.keep(edit self) {
-  claim before KeptFile.save(file, _) { old @kept_in?.name == file.name }
+  claim before KeptFile.write(file, _) { old @kept_in?.name == file.name }
 
   edit file = @kept_in else return
   @is_unsaved = false
-  file.save(@record) catch error {
+  file.write(@record) catch error {
     report_unsaved(file.name, holds_other: error is HoldsOther(_))
     @is_unsaved = true
   }
@@ -183,15 +185,15 @@ fn Session.keep(edit self) {
 
 fn Session.save(edit self, name: Str) {
   // It only replaces the file that the game is kept under, and only moves to one that it wrote.
-  claim before KeptFile.save(replaced, _) { old @kept_in?.name == replaced.name }
-  claim @kept_in?.name == if storage.save_new(name) returned _ { name } else { old @kept_in?.name }
+  claim before KeptFile.write(replaced, _) { old @kept_in?.name == replaced.name }
+  claim @kept_in?.name == if storage.write_new(name) returned _ { name } else { old @kept_in?.name }
   claim @record == old @record
 
   if @kept_in?.name == name {
     @keep()
     if @is_unsaved { return }
   } else {
-    @kept_in = storage.save_new(name, @record) catch error {
+    @kept_in = storage.write_new(name, @record) catch error {
       if error.reason == :exists {
         Console.print("{name} already exists.")
       } else {
@@ -224,8 +226,8 @@ fn Session.finish(self) {
 fn Session.offer_to_save(edit self, edit input: io.Reader) {
   // It only gives up on an unsaved game when the player leaves.
   claim if succeeds and old @is_unsaved {
-    KeptFile.save returned _
-      or storage.save_new returned _
+    KeptFile.write returned _
+      or storage.write_new returned _
       or command.parse returned :quit
       or io.Reader.read_line returned none
   }

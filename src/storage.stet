@@ -42,7 +42,7 @@ fn parse(name: Str, bytes: [u8]) -> Record {
 }
 
 // Whatever stops this, the file has the old record or the new one, and never a part.
-pub fn KeptFile.save(edit self, kept: Record) {
+pub fn KeptFile.write(edit self, kept: Record) {
   // It only asks to replace what the sitting knows, or to fill a name that's free.
   claim before Snapshot.replace_if_unchanged(expected, _, _, _) {
     expected.bytes is none or expected.bytes == old @known
@@ -53,7 +53,7 @@ pub fn KeptFile.save(edit self, kept: Record) {
     or any Snapshot.replace_if_unchanged(_, _, written, _) returned _ { @known == written }
     or any Snapshot.replace_if_unchanged(_, _, written, _) failed _ { @known == written }
 
-  // If it succeeds, the record was written, and the next save will know it.
+  // If it succeeds, the record was written, and the next write will know it.
   claim if succeeds {
     any Snapshot.replace_if_unchanged(_, _, written, _) returned _ {
       written == kept.text().bytes and @known == written
@@ -68,7 +68,7 @@ pub fn KeptFile.save(edit self, kept: Record) {
   Snapshot { bytes: found }.replace_if_unchanged(file, bytes) catch error {
     if error.reason == :changed { fail HoldsOther {} }
 
-    // A disk can fail after the record is in place, and the next save has to know it.
+    // A disk can fail after the record is in place, and the next write has to know it.
     if contents(file) == bytes { @known = bytes }
     fail error
   }
@@ -88,7 +88,7 @@ fn contents(file: Path) -> List<u8>? {
 }
 
 // Fails with `:exists` if the name is taken, even by a sitting that saves just then.
-pub fn save_new(name: Str, kept: Record) -> KeptFile {
+pub fn write_new(name: Str, kept: Record) -> KeptFile {
   claim if succeeds {
     any io.save_new(_, written, _) returned _ { result.name == name and result.known == written }
   }
