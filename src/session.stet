@@ -5,20 +5,17 @@ import ./board { Color, Spot }
 import ./command
 import ./computer { Depth }
 import ./game { Refusal }
+import ./keeping { Keeping }
 import ./record { Record }
 import ./river { Shift }
-import ./storage { HoldsOther, KeptFile }
+import ./storage { KeptFile }
 import ./view
 
 const help: Str = embed "help.txt"
 
 const hint_depth = 4
 
-type Session {
-  record: Record,
-  kept_in: KeptFile?,
-  is_unsaved: Bool = false,  // The game is being kept, but the latest try to keep it failed.
-}
+type Session { record: Record, keeping: Keeping }
 
 // Plays one game, until it ends or the player leaves.
 pub fn run(take record: Record, take kept_in: KeptFile? = none, is_taken_up: Bool = false) {
@@ -38,7 +35,7 @@ pub fn run(take record: Record, take kept_in: KeptFile? = none, is_taken_up: Boo
 
   // If the game is unsaved at its result, the player is asked for another line.
   claim after Session.finish(ended) returned _ {
-    not ended.is_unsaved or io.Reader.read_line called
+    not ended.keeping.is_unsaved() or io.Reader.read_line called
   }
 
   // Looking at a finished game writes no file.
@@ -48,7 +45,7 @@ pub fn run(take record: Record, take kept_in: KeptFile? = none, is_taken_up: Boo
 
   // Nothing else announces a move, or writes a file.
   claim never uses announce except [Session.play]
-  claim never uses files except [files.read, Session.keep, Session.save]
+  claim never uses files except [files.read, Keeping.keep, Keeping.save]
 
   Console.print("Where Two Rivers Meet, on river {record.river_number}. Type help for the rules.")
   Console.print(
@@ -58,8 +55,8 @@ pub fn run(take record: Record, take kept_in: KeptFile? = none, is_taken_up: Boo
     Console.print("Taken up after {record.moves.size.with_noun("move", "moves")}.")
   }
 
-  var session = Session { record, kept_in }, input = io.stdin()
-  if not session.record.is_finished() { session.keep() }
+  var session = Session { record, keeping: Keeping(kept_in) }, input = io.stdin()
+  if not session.record.is_finished() { _ = session.keeping.keep(session.record) }
   while session.record.game.to_move() is some(color) {
     invariant session.record.game.rounds == rounds
 
@@ -113,7 +110,7 @@ fn Session.take_human_turn(edit self, color: Color, edit input: io.Reader) -> Bo
         }
         :hint => Console.print("Try {@think(hint_depth).name()}.")
         :undo => if @undo() { return true }
-        :save(name) => @save(name)
+        :save(name) => @keeping.save(name, @record)
         :board => @show_position()
         :help => Console.print(help)
         :quit => return false
@@ -134,10 +131,11 @@ fn Session.show_position(self) {
 }
 
 fn Session.play(edit self, color: Color, spot: Spot) {
-  // A move isn't shown until it's in the file, or the player has been told that saving failed.
+  // A move isn't shown until it's in the file, or the player has been told that saving failed. So a
+  // kill can't lose a move that's been seen.
   claim before announce(_, _, _) {
-    if old @kept_in?.name is some(name) {
-      report_unsaved(name) called
+    if (old @keeping).file_name() is some(name) {
+      keeping.report_unsaved(name) called
         or any KeptFile.write(file, kept) returned _ {
           file.name == name and kept.moves == old @record.moves + [spot]
         }
@@ -145,12 +143,12 @@ fn Session.play(edit self, color: Color, spot: Spot) {
   }
 
   // A kept game counts as unsaved just when this move didn't reach its file.
-  claim if succeeds and old @kept_in is not none {
-    @is_unsaved == (KeptFile.write never returned _)
+  claim if succeeds and old @keeping is not :not_kept {
+    @keeping.is_unsaved() == (KeptFile.write never returned _)
   }
 
   ending = @record.play(spot)
-  @keep()
+  _ = @keeping.keep(@record)
   announce(color, spot, ending)
 }
 
@@ -166,52 +164,9 @@ fn Session.undo(edit self) -> Bool {
   }
 
   @record = earlier
-  @keep()
+  _ = @keeping.keep(@record)
   Console.print("The move is taken back.")
   true
-}
-
-// This comes before a move is announced, so that a kill can't lose a move that's been seen.
-fn Session.keep(edit self) {
-  claim before KeptFile.write(file, _) { old @kept_in?.name == file.name }
-
-  edit file = @kept_in else return
-  @is_unsaved = false
-  file.write(@record) catch error {
-    report_unsaved(file.name, holds_other: error is HoldsOther(_))
-    @is_unsaved = true
-  }
-}
-
-fn Session.save(edit self, name: Str) {
-  // It only replaces the file that the game is kept under, and only moves to one that it wrote.
-  claim before KeptFile.write(replaced, _) { old @kept_in?.name == replaced.name }
-  claim @kept_in?.name == if storage.write_new(name) returned _ { name } else { old @kept_in?.name }
-  claim @record == old @record
-
-  if @kept_in?.name == name {
-    @keep()
-    if @is_unsaved { return }
-  } else {
-    @kept_in = storage.write_new(name, @record) catch error {
-      if error.reason == :exists {
-        Console.print("{name} already exists.")
-      } else {
-        report_unsaved(name)
-      }
-
-      return
-    }
-
-    @is_unsaved = false
-  }
-
-  Console.print("Saved to {name}.")
-}
-
-fn report_unsaved(name: Str, holds_other: Bool = false) {
-  why = if holds_other { ", which now holds something else" } else { "" }
-  Console.print("Couldn't save to {name}{why}.")
 }
 
 fn Session.finish(self) {
@@ -225,14 +180,14 @@ fn Session.finish(self) {
 // Gives an unsaved game a last chance, until it's saved or the player leaves.
 fn Session.offer_to_save(edit self, edit input: io.Reader) {
   // It only gives up on an unsaved game when the player leaves.
-  claim if succeeds and old @is_unsaved {
+  claim if succeeds and (old @keeping).is_unsaved() {
     KeptFile.write returned _
       or storage.write_new returned _
       or command.parse returned :quit
       or io.Reader.read_line returned none
   }
 
-  while @is_unsaved {
+  while @keeping.is_unsaved() {
     Console.print("This game isn't saved. Type save FILE to keep it, or quit.")
     line = input.read_line() else return
     typed = command.parse(system.decode_file_name(line)) catch mistake {
@@ -241,7 +196,7 @@ fn Session.offer_to_save(edit self, edit input: io.Reader) {
     }
 
     match typed {
-      :save(name) => @save(name)
+      :save(name) => @keeping.save(name, @record)
       :quit => return
       else => {}
     }
