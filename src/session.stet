@@ -2,7 +2,7 @@
 import io
 import system { Stdout }
 import ./board { Color, Spot }
-import ./command
+import ./command { Command, Mistake }
 import ./computer { Depth }
 import ./game { Refusal }
 import ./keeping { Keeping }
@@ -97,9 +97,8 @@ fn Session.take_human_turn(edit self, color: Color, edit input: io.Reader) -> Bo
   @show_position()
   loop {
     Console.print("{view.label(color)} to play, {view.turn_order(@record.game)}.")
-    line = input.read_line() else return false
     {
-      match command.parse(system.decode_file_name(line)) {
+      match read_command(edit input) {
         :place(spot) => {
           @play(color, spot)
           return true
@@ -117,11 +116,18 @@ fn Session.take_human_turn(edit self, color: Color, edit input: io.Reader) -> Bo
       }
     } catch problem {
       Console.print(match problem {
-        command.Mistake(mistake) => mistake.message
+        Mistake(mistake) => mistake.message
         Refusal(refusal) => view.explanation(refusal)
+        io.Error(error) => fail error
       })
     }
   }
+}
+
+// Waits for the player's next line. The end of input counts as `quit`.
+fn read_command(edit input: io.Reader) -> Command {
+  line = input.read_line() else return :quit
+  command.parse(system.decode_file_name(line))
 }
 
 fn Session.show_position(self) {
@@ -189,8 +195,7 @@ fn Session.offer_to_save(edit self, edit input: io.Reader) {
 
   while @keeping.is_unsaved() {
     Console.print("This game isn't saved. Type save FILE to keep it, or quit.")
-    line = input.read_line() else return
-    typed = command.parse(system.decode_file_name(line)) catch mistake {
+    typed = read_command(edit input) catch Mistake(mistake) {
       if mistake == :no_file { Console.print(mistake.message) }
       continue
     }
