@@ -5,10 +5,6 @@ import ./storage { HoldsOther, KeptFile }
 // A kept game is unsaved if the latest try to write its file failed.
 pub type Keeping = not_kept | kept(file: KeptFile, is_unsaved: Bool)
 
-pub fn Keeping.new(take file: KeptFile?) -> Keeping {
-  :kept(file else return :not_kept, is_unsaved: false)
-}
-
 pub fn Keeping.file_name(self) -> Str? {
   if self is :kept(file, _) { file.name } else { none }
 }

@@ -84,21 +84,29 @@ fn run(options: Options) {
 }
 
 fn play(options: Options) {
-  // No game is played at another length than the one that was asked for.
-  claim before session.run(played, _, _) {
+  // No game is played or shown at another length than the one that was asked for.
+  claim before session.run(played, _) {
     options.length is none or options.length == played.game.rounds
   }
 
-  name = options.game?.text() else return session.run(new_game(options))
-  if options.round is some(round) {
-    earlier = rounds_before(round, taken_up(storage.load(name), options))
-    return session.run(earlier, is_taken_up: true)
+  claim before session.show_finished(shown) {
+    options.length is none or options.length == shown.game.rounds
   }
 
-  match storage.open(name) {
-    (file, some(found)) => session.run(taken_up(found, options), kept_in: file, is_taken_up: true)
-    (file, none) => session.run(new_game(options), kept_in: file)
+  name = options.game?.text() else return session.run(new_game(options), :new_game(kept_in: none))
+  if options.round is some(round) {
+    whole = storage.load(name)
+    check_river_and_length(whole, options)
+    return session.run(with_players(rounds_before(round, whole), options), :another_line)
   }
+
+  (file, found) = storage.open(name)
+  recorded = found else return session.run(new_game(options), :new_game(kept_in: file))
+  check_river_and_length(recorded, options)
+
+  // A finished game is only shown, so it keeps its players, and gets no file to be kept in.
+  if recorded.is_finished() { return session.show_finished(recorded) }
+  session.run(with_players(recorded, options), :taken_up(kept_in: file))
 }
 
 fn new_game(options: Options) -> Record {
@@ -109,21 +117,21 @@ fn new_game(options: Options) -> Record {
   Record(river_number, options.black else :human, options.brown else :medium, rounds)
 }
 
-fn taken_up(take found: Record, options: Options) -> Record {
-  if options.river is some(number) and number != found.river_number {
-    fail cli.invalid("rivers", "--river isn't the record's, which is {found.river_number}")
+// Refuses a `--river` or a `--length` that isn't the record's.
+fn check_river_and_length(recorded: Record, options: Options) {
+  if options.river is some(number) and number != recorded.river_number {
+    fail cli.invalid("rivers", "--river isn't the record's, which is {recorded.river_number}")
   }
 
-  if options.length is some(rounds) and rounds != found.game.rounds {
-    fail cli.invalid("rivers", "--length isn't the record's, which is {found.game.rounds}")
+  if options.length is some(rounds) and rounds != recorded.game.rounds {
+    fail cli.invalid("rivers", "--length isn't the record's, which is {recorded.game.rounds}")
   }
+}
 
-  // A finished game is only shown, so nobody is going to play it.
-  if found.is_finished() and options.round is none { return found }
-
-  found.black = options.black else found.black
-  found.brown = options.brown else found.brown
-  found
+fn with_players(take recorded: Record, options: Options) -> Record {
+  recorded.black = options.black else recorded.black
+  recorded.brown = options.brown else recorded.brown
+  recorded
 }
 
 fn rounds_before(round: Round, whole: Record) -> Record {

@@ -15,10 +15,17 @@ const help: Str = embed "help.txt"
 
 const hint_depth = 4
 
+// The three ways to start playing. Another line starts from an earlier round of a recorded game,
+// and leaves that game's file alone.
+pub type Start = new_game(kept_in: KeptFile?) | taken_up(kept_in: KeptFile) | another_line
+
 type Session { record: Record, keeping: Keeping }
 
 // Plays one game, until it ends or the player leaves.
-pub fn run(take record: Record, take kept_in: KeptFile? = none, is_taken_up: Bool = false) {
+pub fn run(take record: Record, take start: Start) {
+  // This may write a file, so a finished game has to go to `show_finished`.
+  proved require not record.is_finished()
+
   // Nothing that's been printed is held back while the computer thinks.
   claim before computer.choose(_, _, _) {
     after Console.print(_) returned _ { Stdout.flush called }
@@ -38,25 +45,13 @@ pub fn run(take record: Record, take kept_in: KeptFile? = none, is_taken_up: Boo
     not ended.keeping.is_unsaved() or io.Reader.read_line called
   }
 
-  // Looking at a finished game writes no file.
-  claim if (old record).game.to_move() is none {
-    KeptFile.write never called and storage.write_new never called
-  }
-
   // Nothing else announces a move, or writes a file.
   claim never uses announce except [Session.play]
   claim never uses files except [files.read, Keeping.keep, Keeping.save]
 
-  Console.print("Where Two Rivers Meet, on river {record.river_number}. Type help for the rules.")
-  Console.print(
-    "{view.label(:black)}: {record.black.name}. {view.label(:brown)}: {record.brown.name}."
-  )
-  if is_taken_up {
-    Console.print("Taken up after {record.moves.size.with_noun("move", "moves")}.")
-  }
-
-  var session = Session { record, keeping: Keeping(kept_in) }, input = io.stdin()
-  if not session.record.is_finished() { _ = session.keeping.keep(session.record) }
+  greet(record, is_taken_up: start is not :new_game(_))
+  var session = Session { record, keeping: keeping_from(start) }, input = io.stdin()
+  _ = session.keeping.keep(session.record)
   while session.record.game.to_move() is some(color) {
     invariant session.record.game.rounds == rounds
 
@@ -70,6 +65,41 @@ pub fn run(take record: Record, take kept_in: KeptFile? = none, is_taken_up: Boo
 
   session.finish()
   session.offer_to_save(edit input)
+}
+
+// Goes straight to a finished game's ending.
+pub fn show_finished(take record: Record) {
+  proved require record.is_finished()
+
+  // Looking at a finished game writes no file.
+  claim never uses files
+
+  // As in `run`, the game only ends once each player has added a patch for each of its rounds.
+  spec rounds = (old record).game.rounds
+  claim before Session.finish(ended) {
+    ended.record.game.river.black.placed == rounds
+      and ended.record.game.river.brown.placed == rounds
+  }
+
+  greet(record, is_taken_up: true)
+  Session { record, keeping: :not_kept }.finish()
+}
+
+fn greet(record: Record, is_taken_up: Bool) {
+  Console.print("Where Two Rivers Meet, on river {record.river_number}. Type help for the rules.")
+  Console.print(
+    "{view.label(:black)}: {record.black.name}. {view.label(:brown)}: {record.brown.name}."
+  )
+  if is_taken_up {
+    Console.print("Taken up after {record.moves.size.with_noun("move", "moves")}.")
+  }
+}
+
+fn keeping_from(take start: Start) -> Keeping {
+  match start {
+    :new_game(some(file)) | :taken_up(file) => :kept(file, is_unsaved: false)
+    :new_game(none) | :another_line => :not_kept
+  }
 }
 
 fn Session.take_computer_turn(edit self, color: Color, depth: Depth) {

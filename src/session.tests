@@ -26,7 +26,7 @@ with Console, Stdout = Pipe {}
 
 test "a game that's watched through a pipe arrives a move at a time"
     with Stdin = FakeStdin.new("") {
-  run(Record(7, :easy, :easy))
+  run(Record(7, :easy, :easy), :new_game(kept_in: none))
   expect Stdout.delivered.map(text => text.count(" plays ")) == [0] + List.filled(31, 1)
   expect Stdout.delivered[0].starts_with("Where Two Rivers Meet, on river 7.")
   expect Stdout.delivered[0].contains("Round 1 of 16")
@@ -34,7 +34,7 @@ test "a game that's watched through a pipe arrives a move at a time"
 
 test "nothing is held back while the computer thinks of a hint or a reply"
     with Stdin = FakeStdin.new("hint\nc3\n") {
-  run(Record(1, :human, :easy))
+  run(Record(1, :human, :easy), :new_game(kept_in: none))
   expect Stdout.delivered.map(text => text.lines().last() else "") == [
     "Black (X) to play, with one reply before the shift.",
     "Black plays c3.",
