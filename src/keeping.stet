@@ -1,4 +1,5 @@
 // Keeps a game in a file while it's played, and tells the player when that fails.
+import io
 import ./record { Record }
 import ./storage { HoldsOther, KeptFile }
 
@@ -40,7 +41,7 @@ pub fn Keeping.save(edit self, name: Str, record: Record) {
 // Keeps the game in a new file from now on. Returns false, and changes nothing, if that fails.
 fn Keeping.move_to(edit self, name: Str, record: Record) -> Bool {
   file = storage.write_new(name, record) catch error {
-    if error.reason == :exists {
+    if error is io.Error { reason: :exists, .. } {
       Console.print("{name} already exists.")
     } else {
       report_unsaved(name)

@@ -70,7 +70,7 @@ fn main() -> u8 {
       cli.Error(error) => cli.report(error)
       io.Error(error) => io.report(1, "rivers: {error}")
       BadRecord(bad) =>
-        io.report(1, "rivers: {bad.name}: {system.unquoted_line(view.flaw(bad.flaw))}")
+        io.report(1, "rivers: {bad.name}: {system.unquoted_line(view.problem(bad.problem))}")
     }
   }
 

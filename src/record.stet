@@ -18,13 +18,9 @@ pub type Record {
   claim @game == replayed(@river_number, @game.rounds, @moves)
   claim @game.turns == @moves.size
 
-// A file with more bytes than this isn't taken for a record.
-pub const most_bytes = 10_000
-
-// Why a file isn't a record. Moves are numbered from 1.
+// Why a text isn't a record. Moves are numbered from 1.
 pub type Flaw =
   | empty
-  | too_large
   | bad_heading
   | bad_length
   | not_a_cell(move: Int)

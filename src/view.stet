@@ -2,8 +2,9 @@
 import ./board { Board, Cell, Color, Column, Spot, lane_count, lane_names, length, speeds, worth }
 import ./capture { Marks }
 import ./game { Game, Refusal, headwaters }
-import ./record { Flaw, most_bytes }
+import ./record { Flaw }
 import ./river { River, Shift }
+import ./storage { Problem, most_bytes }
 
 const panel_width = 24
 const margin_width = 7
@@ -158,10 +159,17 @@ pub table explanation(refusal: Refusal) -> Str {
   :occupied           => "That cell is taken. Choose open water, shown as a period."
 }
 
-pub fn flaw(found: Flaw) -> Text {
+// Says why a file isn't a record.
+pub fn problem(found: Problem) -> Text {
+  match found {
+    :too_large => "it's over the limit of {most_bytes.with_commas()} bytes"
+    :flawed(why) => flaw(why)
+  }
+}
+
+fn flaw(found: Flaw) -> Text {
   match found {
     :empty => "it's empty"
-    :too_large => "it's over the limit of {most_bytes.with_commas()} bytes"
     :bad_heading => "a record has to begin as in: river 7 black human brown medium"
     :bad_length => "its length isn't a whole number from 1 to 16"
     :not_a_cell(move) => "move {move} isn't a cell, such as c3"
