@@ -2,10 +2,10 @@
 // along Brown's. Water enters at column 0, and leaves by the mouth after the last column.
 
 pub const lane_count = 5
-pub const length = 10
+pub const column_count = 10
 
 pub type Lane = Int where 0 <= it < lane_count
-pub type Column = Int where 0 <= it < length
+pub type Column = Int where 0 <= it < column_count
 pub type Speed = Int where 1 <= it <= 3
 
 // How far each lane moves in a round. Neighbors differ, so that every wall across the river shears.
@@ -17,7 +17,7 @@ pub table Color | title: Str | bank: Lane {
 }
 
 pub type Cell = water | log | patch(Color)
-pub type Row = [Cell; length]
+pub type Row = [Cell; column_count]
 pub type Board = [Row; lane_count]
 pub data Spot { lane: Lane, column: Column }
 
@@ -29,11 +29,11 @@ pub fn Spot.name(self) -> Text { "{Char(lane_names[@lane])}{@column + 1}" }
 
 // Moves a lane's cells downstream, and fills the gap behind them with `incoming(column)`.
 pub fn slide(row: Row, speed: Speed, incoming: fn(Column) -> Cell) -> Row {
-  claim every column in speed..length { result[column] == row[column - speed] }
+  claim every column in speed..column_count { result[column] == row[column - speed] }
   claim every column in 0..speed { result[column] == incoming(column) }
 
   var moved = row
-  for column in 0..length {
+  for column in 0..column_count {
     moved[column] = if column < speed { incoming(column) } else { row[column - speed] }
   }
 

@@ -1,23 +1,23 @@
 // Finds the groups that are cut off. It only reads the board, so both colors are judged at once.
-import ./board { Board, Cell, Color, Column, Lane, lane_count, length }
+import ./board { Board, Cell, Color, Column, Lane, lane_count, column_count }
 
-pub type Marks = [[Bool; length]; lane_count]
+pub type Marks = [[Bool; column_count]; lane_count]
 
 // Marks each patch whose group touches neither open water nor its own bank.
 pub fn find_cut_off(cells: Board) -> Marks {
   claim terminates
   claim every lane in 0..lane_count {
-    every column in 0..length { result[lane][column] == is_cut_off(cells, lane, column) }
+    every column in 0..column_count { result[lane][column] == is_cut_off(cells, lane, column) }
   }
 
   // Nobody loses a patch that lies along their own bank, or one with open water just behind it.
-  claim every column in 0..length {
+  claim every column in 0..column_count {
     not (result[0][column] and cells[0][column] == :patch(:black))
       and not (result[4][column] and cells[4][column] == :patch(:brown))
   }
 
   claim every lane in 0..lane_count {
-    every column in 1..length {
+    every column in 1..column_count {
       not (result[lane][column] and cells[lane][column - 1] == :water)
     }
   }
@@ -47,12 +47,12 @@ pub fn find_cut_off(cells: Board) -> Marks {
 
 inline fn mark(is_marked: fn(Lane, Column) -> Bool) -> Marks {
   claim every lane in 0..lane_count {
-    every column in 0..length { result[lane][column] == is_marked(lane, column) }
+    every column in 0..column_count { result[lane][column] == is_marked(lane, column) }
   }
 
-  var marks: Marks = [[false; length]; lane_count]
+  var marks: Marks = [[false; column_count]; lane_count]
   for lane in 0..lane_count {
-    for column in 0..length { marks[lane][column] = is_marked(lane, column) }
+    for column in 0..column_count { marks[lane][column] = is_marked(lane, column) }
   }
 
   marks
@@ -62,7 +62,7 @@ inline fn mark(is_marked: fn(Lane, Column) -> Bool) -> Marks {
 fn is_hemmed_in(cells: Board, lane: Lane, column: Column) -> Bool {
   :patch(color) = cells[lane][column] else return false
   lane != color.bank
-    and column != length - 1
+    and column != column_count - 1
     and not any_neighbor(lane, column, (row, at) => cells[row][at] == :water)
 }
 
@@ -78,7 +78,7 @@ inline fn any_neighbor(lane: Lane, column: Column, passes: fn(Lane, Column) -> B
   (lane > 0 and passes(lane - 1, column))
     or (lane < lane_count - 1 and passes(lane + 1, column))
     or (column > 0 and passes(lane, column - 1))
-    or (column < length - 1 and passes(lane, column + 1))
+    or (column < column_count - 1 and passes(lane, column + 1))
 }
 
 pub spec data Steps { count: Int }
@@ -103,7 +103,7 @@ pub spec fn reaches_safety(cells: Board, color: Color, lane: Int, column: Int, s
 pub spec fn touches_safety(cells: Board, color: Color, lane: Int, column: Int) -> Bool {
   (color == :black and lane == 0)
     or (color == :brown and lane == lane_count - 1)
-    or column == length - 1
+    or column == column_count - 1
     or holds(cells, lane - 1, column, :water)
     or holds(cells, lane + 1, column, :water)
     or holds(cells, lane, column - 1, :water)
@@ -111,13 +111,13 @@ pub spec fn touches_safety(cells: Board, color: Color, lane: Int, column: Int) -
 }
 
 pub spec fn holds(cells: Board, lane: Int, column: Int, cell: Cell) -> Bool {
-  0 <= lane < lane_count and 0 <= column < length and cells[lane][column] == cell
+  0 <= lane < lane_count and 0 <= column < column_count and cells[lane][column] == cell
 }
 
 // Whether the marks are on just the patches that are more than `steps` steps from safety.
 spec fn marks_beyond(marks: Marks, cells: Board, steps: Int) -> Bool {
   every lane in 0..lane_count {
-    every column in 0..length {
+    every column in 0..column_count {
       marks[lane][column]
         == (cells[lane][column] is :patch(color)
           and not reaches_safety(cells, color, lane, column, steps))
@@ -130,7 +130,7 @@ spec fn mark_count(marks: Marks) -> Int { marks.sum(row => row.count(is_marked =
 proof fn fewer_marks(rest: Marks, marks: Marks) {
   require rest != marks
   require every lane in 0..lane_count {
-    every column in 0..length { marks[lane][column] or not rest[lane][column] }
+    every column in 0..column_count { marks[lane][column] or not rest[lane][column] }
   }
 
   claim 0 <= mark_count(rest) < mark_count(marks)
@@ -153,11 +153,11 @@ proof fn fewer_in_row(rest: [Bool], row: [Bool]) {
 proof fn settled_marks_are_cut_off(marks: Marks, cells: Board, steps: Int) {
   require steps >= 0, marks_beyond(marks, cells, steps), marks_beyond(marks, cells, steps + 1)
   claim every lane in 0..lane_count {
-    every column in 0..length { marks[lane][column] == is_cut_off(cells, lane, column) }
+    every column in 0..column_count { marks[lane][column] == is_cut_off(cells, lane, column) }
   }
 
   prove every lane in 0..lane_count {
-    every column in 0..length { marks[lane][column] == is_cut_off(cells, lane, column) }
+    every column in 0..column_count { marks[lane][column] == is_cut_off(cells, lane, column) }
   } by {
     if cells[lane][column] is :patch(color) {
       prove every walk: Steps {

@@ -1,9 +1,9 @@
 // Reads a line that a player typed.
-import ./board { Column, Spot, lane_names, length }
+import ./board { Column, Spot, lane_names, column_count }
 import ./game { most_rounds }
 
 // No game has more shifts than this.
-const most_shifts = most_rounds + length - 1
+const most_shifts = most_rounds + column_count - 1
 const usual_shifts = 3
 
 pub type ShiftCount = Int where 1 <= it <= most_shifts

@@ -1,7 +1,7 @@
-import ./board { lane_count, length }
+import ./board { lane_count, column_count }
 
 test "every cell can be typed as it's shown" {
-  spot = Spot { lane: each(0..lane_count), column: each(0..length) }
+  spot = Spot { lane: each(0..lane_count), column: each(0..column_count) }
   expect parse(spot.name()) == :place(spot)
 }
 

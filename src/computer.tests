@@ -2,7 +2,7 @@
 fn plain_margin(now: Game, player: Color, depth: Int) -> Int {
   if depth == 0 or now.to_move() is none {
     var last = now.river
-    for _ in 0..board.length { _ = last.shift() }
+    for _ in 0..board.column_count { _ = last.shift() }
     return last.tally(player).points
       - last.tally(if player == :black { :brown } else { :black }).points
   }

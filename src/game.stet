@@ -1,5 +1,5 @@
 // Whose turn it is, where they may play, and how the game ends.
-import ./board { Color, Spot, lane_count, length, speeds }
+import ./board { Color, Spot, lane_count, column_count, speeds }
 import ./river { River, Shift, Tally, has_room, is_clear_before }
 
 // A game has this many rounds, unless the players choose fewer.
@@ -23,7 +23,8 @@ pub type Game { pub readonly river: River, pub readonly rounds: Round, pub reado
   claim if @turns < 2 * @rounds { @river.shifts == @turns / 2 } else { @river.shifts >= @rounds }
   // From the last round on, each shift clears another column, so the game comes to an end.
   claim if @turns == 2 * @rounds {
-    is_clear_before(@river.cells, @river.shifts - @rounds + 1) and @river.shifts < @rounds + length
+    is_clear_before(@river.cells, @river.shifts - @rounds + 1)
+      and @river.shifts < @rounds + column_count
   }
   claim @river.shifts <= 25
   // There's room for the round's remaining patches, since lanes 1 and 3 bring in fresh water.
@@ -140,7 +141,7 @@ pub fn Game.trial(self, spot: Spot) -> River {
   claim if succeeds { result.has_same_logs(@river) }
   claim if succeeds and @to_move() is some(color) {
     every lane in 0..lane_count {
-      every column in 0..length {
+      every column in 0..column_count {
         result.cells[lane][column]
           == if lane == spot.lane and column == spot.column {
             :patch(color)

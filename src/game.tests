@@ -47,7 +47,7 @@ test "any game ends with a clear river, and every patch accounted for" (
 
   var extra_shifts = 0
   while game.run_on() is not none { extra_shifts += 1 }
-  expect extra_shifts < length
+  expect extra_shifts < column_count
   black = game.river.black
   brown = game.river.brown
   expect black.scored + black.absorbed == rounds and brown.scored + brown.absorbed == rounds
@@ -71,8 +71,8 @@ test "a preview of the last move shows how the game really ends" (
   expect tried.run_out() == game.river
 }
 
-fn picture_of(cells: Board, absorbed: Marks = [[false; length]; lane_count]) -> Picture {
-  List.filled_by(lane_count, lane => List.filled_by(length, column => {
+fn picture_of(cells: Board, absorbed: Marks = [[false; column_count]; lane_count]) -> Picture {
+  List.filled_by(lane_count, lane => List.filled_by(column_count, column => {
     symbol: u8 = match cells[lane][column] {
       :water => '.'
       :log => '='

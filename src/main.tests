@@ -123,7 +123,7 @@ test "help has the rules, and board shows the river again" with scenarios {
 test "the help gives the game's real limits" with scenarios {
   printed = transcript(two_people, "help\n")
   expect printed.contains("open water in columns 1 to {game.headwaters},")
-  expect printed.contains("the mouth, after column {board.length},")
+  expect printed.contains("the mouth, after column {board.column_count},")
   expect printed.contains("After {game.most_rounds} rounds,")
 }
 

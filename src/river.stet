@@ -1,6 +1,6 @@
 // The river in motion, and the account of where every patch has gone.
 import ./board {
-  Board, Cell, Color, Column, Lane, Row, Speed, Spot, lane_count, length, speeds, worth,
+  Board, Cell, Color, Column, Lane, Row, Speed, Spot, lane_count, column_count, speeds, worth,
 }
 import ./capture { Marks }
 import ./driftwood { Driftwood }
@@ -31,10 +31,10 @@ pub fn River.new(number: Int) -> River {
   claim every row in result.cells { has_room(row) }
 
   driftwood = Driftwood(number)
-  var cells: Board = [[:water; length]; lane_count]
+  var cells: Board = [[:water; column_count]; lane_count]
   for lane in 0..lane_count {
-    for column in 0..length {
-      cells[lane][column] = driftwood.cell(lane, length - 1 - column)
+    for column in 0..column_count {
+      cells[lane][column] = driftwood.cell(lane, column_count - 1 - column)
     }
   }
 
@@ -58,7 +58,7 @@ pub fn River.afloat(self, color: Color) -> Int {
 }
 
 pub fn River.is_clear(self) -> Bool {
-  claim result == is_clear_before(@cells, length)
+  claim result == is_clear_before(@cells, column_count)
 
   @afloat(:black) == 0 and @afloat(:brown) == 0
 }
@@ -81,7 +81,7 @@ pub fn River.shift(edit self) -> Shift {
 
   // Both colors are judged on that one board, and just the patches that are cut off turn to water.
   claim every lane in 0..lane_count {
-    every column in 0..length {
+    every column in 0..column_count {
       result.absorbed[lane][column] == capture.is_cut_off(result.cells, lane, column)
         and @cells[lane][column]
           == if result.absorbed[lane][column] { :water } else { result.cells[lane][column] }
@@ -165,14 +165,14 @@ pub fn River.preview(self, count: Size) -> List<Shift> {
 // The river once it has run clear, if nobody adds a patch.
 pub fn River.run_out(take self) -> River {
   claim terminates
-  claim result.is_clear() and result.shifts <= old @shifts + length
+  claim result.is_clear() and result.shifts <= old @shifts + column_count
   claim result.black.placed == old @black.placed and result.brown.placed == old @brown.placed
 
   // Nothing happens to the river but shifts, and they stop as soon as it's clear.
   claim result.shifts >= old @shifts and result == (old self).after(result.shifts - old @shifts)
   claim every count in 0..result.shifts - old @shifts { not (old self).after(count).is_clear() }
 
-  spec latest = @shifts + length
+  spec latest = @shifts + column_count
   while not @is_clear() {
     invariant is_clear_before(@cells, @shifts - old @shifts) and @shifts <= latest
     decreases latest - @shifts
@@ -200,9 +200,15 @@ fn River.slide_lane(edit self, lane: Lane) {
 
   speed = speeds[lane]
   row = @cells[lane]
-  @black.score(row[length - speed..].count(cell => cell == :patch(:black)), worth(:black, lane))
-  @brown.score(row[length - speed..].count(cell => cell == :patch(:brown)), worth(:brown, lane))
-  farthest = @shifts * speed + length - 1
+  @black.score(
+    row[column_count - speed..].count(cell => cell == :patch(:black)),
+    worth(:black, lane),
+  )
+  @brown.score(
+    row[column_count - speed..].count(cell => cell == :patch(:brown)),
+    worth(:brown, lane),
+  )
+  farthest = @shifts * speed + column_count - 1
   moved = board.slide(row, speed, column => @driftwood.cell(lane, farthest - column))
   proof sliding_keeps_patches(row, moved, speed, :black)
   proof sliding_keeps_patches(row, moved, speed, :brown)
@@ -218,13 +224,13 @@ fn River.absorb(edit self, marks: Marks) {
   for lane in 0..lane_count {
     invariant every later in lane..lane_count { @cells[later] == (old @cells)[later] }
     invariant every done in 0..lane {
-      is_cleared(@cells[done], (old @cells)[done], marks[done], length)
+      is_cleared(@cells[done], (old @cells)[done], marks[done], column_count)
     }
 
-    for column in 0..length {
+    for column in 0..column_count {
       invariant every later in lane + 1..lane_count { @cells[later] == (old @cells)[later] }
       invariant every done in 0..lane {
-        is_cleared(@cells[done], (old @cells)[done], marks[done], length)
+        is_cleared(@cells[done], (old @cells)[done], marks[done], column_count)
       }
 
       invariant is_cleared(@cells[lane], (old @cells)[lane], marks[lane], column)
@@ -280,7 +286,7 @@ proof fn first_shift_can_be_split_off(now: River, count: Int) {
 // Whether two rivers have their logs in the same places, both now and upstream.
 pub spec fn River.has_same_logs(self, other: River) -> Bool {
   @driftwood == other.driftwood and @shifts == other.shifts and every lane in 0..lane_count {
-    every column in 0..length {
+    every column in 0..column_count {
       (@cells[lane][column] == :log) == (other.cells[lane][column] == :log)
     }
   }
@@ -295,7 +301,7 @@ pub proof fn patches_never_move_logs(previewed: River, played: River) {
 // Whether the cells that the latest shift brought into a lane are the driftwood that was due.
 pub spec fn River.has_brought_in(self, row: Row, lane: Lane) -> Bool {
   every column in 0..speeds[lane] {
-    row[column] == @driftwood.cell(lane, @shifts * speeds[lane] + length - 1 - column)
+    row[column] == @driftwood.cell(lane, @shifts * speeds[lane] + column_count - 1 - column)
   }
 }
 
@@ -306,7 +312,7 @@ pub spec fn patch_count(cells: Board, color: Color) -> Int {
 // Whether the first `columns` columns have no patch in them.
 pub spec fn is_clear_before(cells: Board, columns: Int) -> Bool {
   every lane in 0..lane_count {
-    every column in 0..length { column >= columns or cells[lane][column] is :water | :log }
+    every column in 0..column_count { column >= columns or cells[lane][column] is :water | :log }
   }
 }
 
@@ -314,7 +320,7 @@ pub spec fn is_clear_before(cells: Board, columns: Int) -> Bool {
 pub spec fn has_room(row: Row) -> Bool { row[0] == :water or row[1] == :water }
 
 pub spec fn has_slid(after: Row, before: Row, speed: Speed) -> Bool {
-  (every column in speed..length { after[column] == before[column - speed] })
+  (every column in speed..column_count { after[column] == before[column - speed] })
     and every column in 0..speed { after[column] is :water | :log }
 }
 
@@ -338,13 +344,13 @@ pub spec fn has_scored(
 
 // How many of a color's patches the next shift carries out of this lane.
 pub spec fn leaving(cells: Board, color: Color, lane: Lane) -> Int {
-  cells[lane][length - speeds[lane]..].count(cell => cell == :patch(color))
+  cells[lane][column_count - speeds[lane]..].count(cell => cell == :patch(color))
 }
 
 // Whether the marked patches in the first `columns` columns, and nothing else, have turned to
 // water.
-spec fn is_cleared(after: Row, before: Row, marks: [Bool; length], columns: Int) -> Bool {
-  every column in 0..length {
+spec fn is_cleared(after: Row, before: Row, marks: [Bool; column_count], columns: Int) -> Bool {
+  every column in 0..column_count {
     after[column]
       == if column < columns and marks[column] and before[column] is :patch(_) {
         :water
@@ -358,7 +364,7 @@ proof fn sliding_keeps_patches(row: Row, moved: Row, speed: Speed, color: Color)
   require has_slid(moved, row, speed)
   claim row.count(cell => cell == :patch(color))
     == moved.count(cell => cell == :patch(color))
-      + row[length - speed..].count(cell => cell == :patch(color))
+      + row[column_count - speed..].count(cell => cell == :patch(color))
 
-  prove moved[speed..] == row[..length - speed]
+  prove moved[speed..] == row[..column_count - speed]
 }

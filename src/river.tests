@@ -72,7 +72,7 @@ test "the driftwood arrives as it was laid out" (number: Int, lane: Lane) {
   var river = River(number)
   for shifts in 1..=30 {
     _ = river.shift()
-    for column in 0..length {
+    for column in 0..column_count {
       expect river.cells[lane][column]
         == river.driftwood.cell(lane, shifts * speeds[lane] + 9 - column)
     }

@@ -1,5 +1,7 @@
 // Turns the river into plain text. Its pictures fit in 80 columns.
-import ./board { Board, Cell, Color, Column, Spot, lane_count, lane_names, length, speeds, worth }
+import ./board {
+  Board, Cell, Color, Column, Spot, lane_count, lane_names, column_count, speeds, worth,
+}
 import ./capture { Marks }
 import ./game { Game, Refusal, headwaters }
 import ./record { Flaw }
@@ -31,7 +33,7 @@ fn board_panel(title: Str, cells: Board, absorbed: Marks) -> Panel {
   var panel: Panel = [title, "1 2 3 4 5 6 7 8 9 10", "--- Black's bank ---"]
   for lane in 0..lane_count {
     var line = ""
-    for column in 0..length {
+    for column in 0..column_count {
       line += "{symbol(cells[lane][column], column, absorbed[lane][column])} "
     }
 
@@ -75,7 +77,7 @@ fn side_by_side(panels: [Panel]) -> Text {
 pub fn position(now: River) -> Text {
   (_, next) = now.shifted()
   side_by_side([
-    board_panel("Now", now.cells, [[false; length]; lane_count]),
+    board_panel("Now", now.cells, [[false; column_count]; lane_count]),
     board_panel("After the next shift", next.cells, next.absorbed),
     posted_panel(),
   ])
@@ -121,7 +123,7 @@ pub fn events(shift: Shift) -> Text {
 fn losses(shift: Shift, color: Color) -> List<Spot> {
   var spots = List<Spot>()
   for lane in 0..lane_count {
-    for column in 0..length {
+    for column in 0..column_count {
       if shift.absorbed[lane][column] and shift.cells[lane][column] == :patch(color) {
         spots.push(Spot { lane, column })
       }
