@@ -11,7 +11,7 @@ const unbounded = 1000
 
 // Picks one of the best moves, looking `depth` turns ahead. The seed chooses among equals.
 pub fn choose(now: Game, depth: Depth, seed: Int) -> Spot {
-  require now.to_move() is not none
+  require not now.is_finished()
   claim now.allows(result)
 
   // No other move lets its player force more.

@@ -1,6 +1,6 @@
 // The margin that `player` can force, by trying every line of play.
 fn plain_margin(now: Game, player: Color, depth: Int) -> Int {
-  if depth == 0 or now.to_move() is none {
+  if depth == 0 or now.is_finished() {
     var last = now.river
     for _ in 0..board.column_count { _ = last.shift() }
     return last.tally(player).points

@@ -37,8 +37,12 @@ pub fn Game.new(river_number: Int, rounds: Round = most_rounds) -> Game {
   Game { river: River(river_number), rounds, turns: 0 }
 }
 
-// Whether every patch has been added. The river may still have to run clear.
-fn Game.is_played_out(self) -> Bool { @turns == 2 * @rounds }
+// Whether no turn is left. The river may still have to run clear.
+pub fn Game.is_finished(self) -> Bool {
+  claim result == (@river.black.placed == @rounds and @river.brown.placed == @rounds)
+
+  @turns == 2 * @rounds
+}
 
 // The round that the next turn belongs to, counting from 1.
 pub fn Game.round(self) -> Int { @turns / 2 + 1 }
@@ -57,14 +61,14 @@ pub fn Game.to_move(self) -> Color? {
       }
   }
 
-  if @is_played_out() { return none }
+  if @is_finished() { return none }
   if @turns % 4 is 0 | 3 { :black } else { :brown }
 }
 
 pub fn Game.refusal(self, spot: Spot) -> Refusal? {
   claim (result is none) == @allows(spot)
 
-  if @is_played_out() { return :no_turns_left }
+  if @is_finished() { return :no_turns_left }
   if spot.column >= headwaters { return :too_far_downstream }
   if @river.cells[spot.lane][spot.column] != :water { return :occupied }
   none
@@ -92,7 +96,7 @@ pub fn Game.moves(self) -> List<Spot> {
   }
 
   // Lanes 1 and 3 are where there's always room.
-  prove @is_played_out()
+  prove @is_finished()
     or spots.has(Spot { lane: 1, column: 0 })
     or spots.has(Spot { lane: 1, column: 1 })
     or spots.has(Spot { lane: 3, column: 0 })
@@ -169,7 +173,7 @@ pub fn Game.trial(self, spot: Spot) -> River {
 
 // After the last round, the river runs on until it's clear. Returns the next of those shifts.
 pub fn Game.run_on(edit self) -> Shift? {
-  require @turns == 2 * @rounds
+  require @is_finished()
   claim @turns == old @turns and @rounds == old @rounds
   claim (result is none) == (old @river).is_clear()
 

@@ -42,7 +42,7 @@ test "any game ends with a clear river, and every patch accounted for" (
 ) {
   var game = Game(number, rounds)
   for pick in picks[..2 * rounds] { _ = game.play(game.pick(pick)) }
-  expect game.to_move() is none and game.moves() == []
+  expect game.is_finished() and game.to_move() is none and game.moves() == []
   expect game.play(Spot { lane: 0, column: 0 }) fails :no_turns_left
 
   var extra_shifts = 0
@@ -122,7 +122,7 @@ test "any game goes as the plain model says, from the first move until the river
     expect_same_river(game.river, model)
   }
 
-  expect game.to_move() is none
+  expect game.is_finished() and game.to_move() is none
   while not model.is_clear() {
     expect game.run_on().map(shift => as_in_model(shift)) == model.shift()
     expect_same_river(game.river, model)

@@ -105,7 +105,7 @@ fn play(options: Options) {
   check_river_and_length(recorded, options)
 
   // A finished game is only shown, so it keeps its players, and gets no file to be kept in.
-  if recorded.is_finished() { return session.show_finished(recorded) }
+  if recorded.game.is_finished() { return session.show_finished(recorded) }
   session.run(with_players(recorded, options), :taken_up(kept_in: file))
 }
 

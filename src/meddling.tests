@@ -104,7 +104,7 @@ fn World.take_step(edit self, sitting: HostProcess, step: Step) {
       @expect_reply(sitting, spot.name(), "{warning}{color.title} plays {spot.name()}.\n")
     }
     :undo => {
-      if @record.is_finished() { return @expect_reply(sitting, "undo", offer) }
+      if @record.game.is_finished() { return @expect_reply(sitting, "undo", offer) }
       @record = @record.undone() else return
       warning = @keep()
       @expect_reply(sitting, "undo", "{warning}The move is taken back.\n")
@@ -140,7 +140,7 @@ fn expect_as_modeled(rounds: Round, start: Start, steps: [Step]) {
         expect read_file(world.real_name(name)) == world.files.get(name)
       }
 
-      is_finished = world.record.is_finished()
+      is_finished = world.record.game.is_finished()
       expect sitting.stdout().ends_with(offer) == (is_finished and not world.is_saved)
       expect (sitting.exit_code() is not none) == (is_finished and world.is_saved)
       if sitting.exit_code() is some(code) {

@@ -39,8 +39,6 @@ pub fn Record.player(self, color: Color) -> Player {
   if color == :black { @black } else { @brown }
 }
 
-pub fn Record.is_finished(self) -> Bool { @game.to_move() is none }
-
 // Plays a move and notes it down. Returns the shift, if that ends the round.
 pub fn Record.play(edit self, spot: Spot) -> Shift? {
   claim succeeds == (old @game).allows(spot)

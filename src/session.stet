@@ -24,7 +24,7 @@ type Session { record: Record, keeping: Keeping }
 // Plays one game, until it ends or the player leaves.
 pub fn run(take record: Record, take start: Start) {
   // This may write a file, so a finished game has to go to `show_finished`.
-  proved require not record.is_finished()
+  proved require not record.game.is_finished()
 
   // Nothing that's been printed is held back while the computer thinks.
   claim before computer.choose(_, _, _) {
@@ -69,7 +69,7 @@ pub fn run(take record: Record, take start: Start) {
 
 // Goes straight to a finished game's ending.
 pub fn show_finished(take record: Record) {
-  proved require record.is_finished()
+  proved require record.game.is_finished()
 
   // Looking at a finished game writes no file.
   claim never uses files
