@@ -6,6 +6,7 @@ import ./command { Command, Mistake }
 import ./computer { Depth }
 import ./game { Refusal }
 import ./keeping { Keeping }
+import ./player { Player }
 import ./record { Record }
 import ./river { Shift }
 import ./storage { KeptFile }
@@ -13,7 +14,8 @@ import ./view
 
 const help: Str = embed "help.txt"
 
-const hint_depth = 4
+// A hint is the move that the hard level would play.
+const hint_depth: Depth = Player.hard.depth else panic("hard is a computer level")
 
 // The three ways to start playing. Another line starts from an earlier round of a recorded game,
 // and leaves that game's file alone.
