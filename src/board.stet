@@ -27,6 +27,14 @@ pub const lane_names = "abcde"
 // Such as "c4". Players count the columns from 1.
 pub fn Spot.name(self) -> Text { "{Char(lane_names[@lane])}{@column + 1}" }
 
+// The inverse of `name`. It only reads lower case.
+pub fn Spot.from_name(word: Str) -> Spot? {
+  lane = try lane_names.find(try word.get(0))
+  number = try word.bytes[1..].parse_digits(10)
+  if number == 0 { return none }
+  Spot { lane, column: try Column.of(number - 1) }
+}
+
 // Moves a lane's cells downstream, and fills the gap behind them with `incoming(column)`.
 pub fn slide(row: Row, speed: Speed, incoming: fn(Column) -> Cell) -> Row {
   claim every column in speed..column_count { result[column] == row[column - speed] }

@@ -1,5 +1,5 @@
 // Reads a line that a player typed.
-import ./board { Column, Spot, lane_names, column_count }
+import ./board { Spot, column_count }
 import ./game { most_rounds }
 
 // No game has more shifts than this.
@@ -41,22 +41,14 @@ pub fn parse(line: Str) -> Command {
     ["try" | "t", cell] => :preview(parse_trial(cell), usual_shifts)
     ["try" | "t", cell, count] => :preview(parse_trial(cell), parse_count(count))
     ["try" | "t", ..] => fail Mistake.bad_trial
-    [cell] => :place(parse_spot(cell) else fail Mistake.unknown)
+    [cell] => :place(Spot.from_name(cell) else fail Mistake.unknown)
     else => fail Mistake.unknown
   }
 }
 
-fn parse_trial(word: Str) -> Spot { parse_spot(word) else fail Mistake.bad_trial }
+fn parse_trial(word: Str) -> Spot { Spot.from_name(word) else fail Mistake.bad_trial }
 
 fn parse_count(word: Str) -> ShiftCount {
   number = word.parse_digits(10) else fail Mistake.bad_count
   ShiftCount.of(number) else fail Mistake.bad_count
-}
-
-// Reads a cell's name, in lower case.
-pub fn parse_spot(word: Str) -> Spot? {
-  lane = try lane_names.find(try word.get(0))
-  number = try word.bytes[1..].parse_digits(10)
-  if number == 0 { return none }
-  Spot { lane, column: try Column.of(number - 1) }
 }

@@ -1,7 +1,6 @@
 // All that's needed to bring a game back: its river, its players, its length and its moves.
 import unicode
 import ./board { Color, Spot }
-import ./command
 import ./game { Game, Refusal, Round, most_rounds }
 import ./player { Player }
 import ./river { Shift }
@@ -95,7 +94,7 @@ pub fn parse(text: Str) -> Record {
   (rounds, moves) = split_off_length(words[heading_words..]) else fail Flaw.bad_length
   var record = Record(river_number, black, brown, rounds)
   for at, word in moves {
-    spot = command.parse_spot(word) else fail Flaw.not_a_cell(at + 1)
+    spot = Spot.from_name(word) else fail Flaw.not_a_cell(at + 1)
     _ = record.play(spot) catch why { fail Flaw.illegal(at + 1, why) }
   }
 
