@@ -111,6 +111,7 @@ fn play(options: Options) {
 
 fn new_game(options: Options) -> Record {
   claim result.game.rounds == (options.length else 16)
+  claim not result.game.is_finished()
 
   river_number = options.river else (1 + Random.below(random_rivers))
   rounds = options.length else most_rounds
@@ -129,12 +130,16 @@ fn check_river_and_length(recorded: Record, options: Options) {
 }
 
 fn with_players(take recorded: Record, options: Options) -> Record {
+  claim result.game == (old recorded).game
+
   recorded.black = options.black else recorded.black
   recorded.brown = options.brown else recorded.brown
   recorded
 }
 
 fn rounds_before(round: Round, whole: Record) -> Record {
+  claim if succeeds { result.game.rounds == whole.game.rounds and not result.game.is_finished() }
+
   reached = min(whole.game.round(), whole.game.rounds)
   if round > reached {
     fail cli.invalid("rivers", "--round is past the record's, which is {reached}")
