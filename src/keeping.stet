@@ -6,10 +6,6 @@ import ./storage { HoldsOther, KeptFile }
 // A kept game is unsaved if the latest try to write its file failed.
 pub type Keeping = not_kept | kept(file: KeptFile, is_unsaved: Bool)
 
-pub fn Keeping.file_name(self) -> Str? {
-  if self is :kept(file, _) { file.name } else { none }
-}
-
 pub fn Keeping.is_unsaved(self) -> Bool { self is :kept(_, true) }
 
 // Brings a kept game's file up to date. Returns whether the record was written.
@@ -34,7 +30,8 @@ pub fn Keeping.save(edit self, name: Str, record: Record) {
   claim @file_name()
     == if storage.write_new(name) returned _ { name } else { (old self).file_name() }
 
-  is_written = if @file_name() == name { @keep(record) } else { @move_to(name, record) }
+  is_same_name = self is :kept(file, _) and file.name == name
+  is_written = if is_same_name { @keep(record) } else { @move_to(name, record) }
   if is_written { Console.print("Saved to {name}.") }
 }
 
@@ -57,4 +54,8 @@ fn Keeping.move_to(edit self, name: Str, record: Record) -> Bool {
 fn report_unsaved(name: Str, holds_other: Bool = false) {
   why = if holds_other { ", which now holds something else" } else { "" }
   Console.print("Couldn't save to {name}{why}.")
+}
+
+pub spec fn Keeping.file_name(self) -> Str? {
+  if self is :kept(file, _) { file.name } else { none }
 }

@@ -138,7 +138,9 @@ fn with_players(take recorded: Record, options: Options) -> Record {
 }
 
 fn rounds_before(round: Round, whole: Record) -> Record {
-  claim if succeeds { result.game.rounds == whole.game.rounds and not result.game.is_finished() }
+  claim if succeeds {
+    result.game.rounds == whole.game.rounds and not result.game.is_finished()
+  }
 
   reached = min(whole.game.round(), whole.game.rounds)
   if round > reached {

@@ -44,7 +44,7 @@ pub fn run(take record: Record, take start: Start) {
 
   // If the game is unsaved at its result, the player is asked for another line.
   claim after Session.finish(ended) returned _ {
-    not ended.keeping.is_unsaved() or io.Reader.read_line called
+    ended.keeping is not :kept(_, is_unsaved: true) or io.Reader.read_line called
   }
 
   // Nothing else announces a move, or writes a file.
@@ -182,7 +182,7 @@ fn Session.play(edit self, color: Color, spot: Spot) {
 
   // A kept game counts as unsaved just when this move didn't reach its file.
   claim if succeeds and old @keeping is not :not_kept {
-    @keeping.is_unsaved() == (KeptFile.write never returned _)
+    (@keeping is :kept(_, is_unsaved: true)) == (KeptFile.write never returned _)
   }
 
   ending = @record.play(spot)
@@ -218,7 +218,7 @@ fn Session.finish(self) {
 // Gives an unsaved game a last chance, until it's saved or the player leaves.
 fn Session.offer_to_save(edit self, edit input: io.Reader) {
   // It only gives up on an unsaved game when the player leaves.
-  claim if succeeds and (old @keeping).is_unsaved() {
+  claim if succeeds and old @keeping is :kept(_, is_unsaved: true) {
     KeptFile.write returned _
       or storage.write_new returned _
       or command.parse returned :quit
