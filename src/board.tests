@@ -1,4 +1,4 @@
-import ./drawing { row_of }
+import ./helpers/drawing { row_of }
 
 test "a lane slides by its speed, and what passes the mouth is gone" {
   row = row_of("XO=....=OX")

@@ -1,4 +1,4 @@
-import ./drawing { board_of }
+import ./helpers/drawing { board_of }
 
 fn cut_off_in(picture: Str) -> List<(Int, Int)> {
   marks = find_cut_off(board_of(picture))

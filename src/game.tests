@@ -1,7 +1,7 @@
 import random
 import ./board { Board }
 import ./capture { Marks }
-import ./model { Model, ModelShift, Picture }
+import ./models/model { Model, ModelShift, Picture }
 
 // Turns a generated number into a legal move.
 fn Game.pick(self, number: u8) -> Spot {

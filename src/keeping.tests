@@ -1,7 +1,7 @@
 // These tests keep games in files, and take them up again.
 import server/scenarios { check_concurrent, read_file, set_disk_fault, write_file }
-import ./machine { on_machine, printed_by, refusal_of }
-import ./replay { finished_record }
+import ./helpers/machine { on_machine, printed_by, refusal_of }
+import ./helpers/replay { finished_record }
 
 const new_game: Str = embed "transcripts/new_game.txt"
 const finished: Str = embed "transcripts/finished.txt"

@@ -1,8 +1,8 @@
 // These tests play games whose length is chosen with --length.
 import server/scenarios { read_file, write_file }
 import ./game
-import ./machine { on_machine, printed_by, refusal_of }
-import ./replay { finished_record, three_round_record }
+import ./helpers/machine { on_machine, printed_by, refusal_of }
+import ./helpers/replay { finished_record, three_round_record }
 
 const one_round: Str = embed "transcripts/one_round.txt"
 const three_rounds: Str = embed "transcripts/three_rounds.txt"

@@ -1,9 +1,9 @@
 // These tests look at games that are finished.
 import server/scenarios { main_host, read_file, write_file }
 import ./game { Round }
-import ./machine { on_machine, printed_by }
+import ./helpers/machine { on_machine, printed_by }
 import ./player { Player }
-import ./replay { random_record }
+import ./helpers/replay { random_record }
 
 const only_shown: Str = embed "transcripts/only_shown.txt"
 const first_round_again: Str = embed "transcripts/first_round_again.txt"

@@ -4,10 +4,10 @@ import server/scenarios { read_file, run_command }
 import ./board
 import ./computer
 import ./game { Game, Round }
-import ./machine { on_machine, printed_by }
-import ./model_session { Sitting, file_names }
+import ./helpers/machine { on_machine, printed_by }
+import ./models/model_session { Sitting, file_names }
 import ./player { Player }
-import ./replay { black_wins }
+import ./helpers/replay { black_wins }
 import ./view
 
 // Runs the program to its end, and returns what it printed.

@@ -1,8 +1,8 @@
 // These tests read records from files that other programs wrote.
 import server/scenarios { read_file, write_file }
 import ./game { Round }
-import ./machine { on_machine, printed_by, refusal_of }
-import ./replay { random_record }
+import ./helpers/machine { on_machine, printed_by, refusal_of }
+import ./helpers/replay { random_record }
 
 const marked: Str = embed "transcripts/marked.txt"
 const cut_short: Str = embed "transcripts/cut_short.txt"

@@ -1,4 +1,4 @@
-import ./replay { black_wins, game_after, random_record, record_after }
+import ./helpers/replay { black_wins, game_after, random_record, record_after }
 
 test "a record's first moves lead where they led before" {
   count = each(0..=32)

@@ -1,6 +1,6 @@
 // These tests end games whose last move couldn't be saved.
 import server/scenarios { read_file, write_file }
-import ./machine { on_machine, printed_by }
+import ./helpers/machine { on_machine, printed_by }
 
 const rescued: Str = embed "transcripts/rescued.txt"
 const rescue_declined: Str = embed "transcripts/rescue_declined.txt"

@@ -1,7 +1,9 @@
 import server/scenarios { read_file, write_file }
-import ./machine { on_machine, printed_by, refusal_of }
-import ./model_review
-import ./replay { black_wins, finished_record, random_record, record_after, three_round_record }
+import ./helpers/machine { on_machine, printed_by, refusal_of }
+import ./models/model_review
+import ./helpers/replay {
+  black_wins, finished_record, random_record, record_after, three_round_record,
+}
 
 test "a review names each costly move, and the earliest of the costliest" with scenarios {
   on_machine(() => {

@@ -1,4 +1,4 @@
-import ./drawing { board_of }
+import ./helpers/drawing { board_of }
 
 // A river in which the pictured patches are all that have been placed.
 fn river_of(picture: Str) -> River {

@@ -1,8 +1,8 @@
 // These tests change a kept file, or its folder, while the game is being played.
 import tasks
 import server/scenarios { main_host, read_file, set_disk_fault, write_file }
-import ./machine { make_folder, on_machine, printed_by, rename, reply_to, start_sitting }
-import ./replay { finished_record }
+import ./helpers/machine { make_folder, on_machine, printed_by, rename, reply_to, start_sitting }
+import ./helpers/replay { finished_record }
 
 const arguments = "--river 7 --brown human"
 const two_people = "river 7\nblack human\nbrown human\n"

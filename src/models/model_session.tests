@@ -1,13 +1,13 @@
 // Makes up what people type at a sitting, and works out from the model all that should be printed.
 // The computer's choices come from the real search, and the model then has to allow them.
 import random
-import ./board { Spot }
-import ./computer
-import ./game { Game, Round }
+import ../board { Spot }
+import ../computer
+import ../game { Game, Round }
 import ./model { Model }
 import ./model_view { cell_name, labels, titles }
 
-const help: Str = embed "help.txt"
+const help: Str = embed "../help.txt"
 
 table depth_of(player: Str) -> Int? {
   "human"  => none

@@ -1,8 +1,8 @@
 // Lets tests reach a position by listing the moves that lead to it.
 import random
-import ./command
-import ./game { Game, Round }
-import ./record { Record }
+import ../command
+import ../game { Game, Round }
+import ../record { Record }
 
 // Two whole games on river 3.
 pub const black_wins =

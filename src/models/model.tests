@@ -1,6 +1,6 @@
 // The rules as README.md gives them, written slowly and plainly for the tests to compare with. It
 // takes only the driftwood from the real code. Keep it that way, or one slip could change both.
-import ./driftwood { Driftwood }
+import ../driftwood { Driftwood }
 
 // A row of symbols for each lane. As in drawing.tests, but x and o are patches being absorbed.
 pub type Picture = List<List<u8>>

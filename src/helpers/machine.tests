@@ -1,7 +1,7 @@
 // Helpers for the tests that run the real main on a simulated machine with files.
 import io
 import server/scenarios { HostProcess, main_host, run_command, start_command, wait }
-import ./main
+import ../main
 
 pub fn on_machine(scene: fn()) { scenarios.run(main.main, autostart: false, scene) }
 

@@ -1,9 +1,9 @@
 // Works out from the model what a review should print, by trying every line of play. Which of the
 // best moves the judge would have played comes from the real search, and has to be one of the best.
-import ./computer
+import ../computer
 import ./model { Model }
 import ./model_view { cell_name, titles }
-import ./record { Record }
+import ../record { Record }
 
 pub fn review(record: Record, depth: Int) -> Text {
   var now = Model(record.river_number, record.game.rounds), text = ""

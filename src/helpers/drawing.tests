@@ -1,5 +1,5 @@
 // Lets tests write a board as a picture: X is black, O is brown, = is a log and a period is water.
-import ./board { Board, Cell, Row, lane_count, column_count }
+import ../board { Board, Cell, Row, lane_count, column_count }
 
 table cell_of(symbol: u8) -> Cell {
   'X'  => :patch(:black)
