@@ -3,7 +3,7 @@ import server/scenarios { read_file, run_command, write_file }
 import ./helpers/machine { on_machine, printed_by }
 
 const arguments = "--river 7 --black human --brown easy"
-const heading = "river 7\nblack human\nbrown easy\n"
+const easy_heading = "river 7\nblack human\nbrown easy\n"
 
 // On a terminal, each line is seen as soon as it's printed.
 fn seen_despite_faults(options: Str, typed: Str) -> Text {
@@ -28,7 +28,7 @@ fn moves_promised(seen: Str) -> Int {
 // The file has to be the whole record of the game up to some move, and at least `count` moves in.
 fn expect_kept(name: Str, count: Int) {
   kept = read_file(name) else panic("{name} was lost")
-  wholes = ["", "e5\n", "e5 e4\n", "e5 e4\na3\n"].map(moves => heading + moves)
+  wholes = ["", "e5\n", "e5 e4\n", "e5 e4\na3\n"].map(moves => easy_heading + moves)
   expect wholes[count..].has(kept)
 }
 
@@ -80,7 +80,7 @@ test "a write that fails at any step isn't later taken for someone else's" with 
       () => printed_by("{arguments} --game g.txt", "e5\n"),
     )
     expect seen.contains("Couldn't save to g.txt.\nBlack plays e5.")
-    expect seen.count("Couldn't save") == 1 and read_file("g.txt") == "{heading}e5 e4\na3\n"
+    expect seen.count("Couldn't save") == 1 and read_file("g.txt") == "{easy_heading}e5 e4\na3\n"
   })
 }
 

@@ -1,20 +1,19 @@
 // These tests keep games in files, and take them up again.
 import server/scenarios { check_concurrent, read_file, set_disk_fault, write_file }
 import ./helpers/machine { on_machine, printed_by, refusal_of }
-import ./helpers/replay { finished_record }
+import ./helpers/records { finished_record, heading }
 
 const new_game: Str = embed "transcripts/new_game.txt"
 const finished: Str = embed "transcripts/finished.txt"
 const saved_elsewhere: Str = embed "transcripts/saved_elsewhere.txt"
 const new_player: Str = embed "transcripts/new_player.txt"
 const another_line: Str = embed "transcripts/another_line.txt"
-const two_people = "river 7\nblack human\nbrown human\n"
 
 test "a new game prints as usual, and is kept after each move and undo" with scenarios {
   on_machine(() => {
     expect printed_by("--river 7 --brown human --game g.txt", "e5\na1\na3\ne1\nundo\nq\n")
       == new_game
-    expect read_file("g.txt") == "{two_people}e5 a1\na3\n"
+    expect read_file("g.txt") == "{heading}e5 a1\na3\n"
   })
 }
 
@@ -46,7 +45,7 @@ test "the options replace the recorded players, in the file too" with scenarios 
     expect read_file("g.txt") == "river 7\nblack easy\nbrown human\ne5\n"
 
     _ = printed_by("--game g.txt --black human", "undo\n")
-    expect read_file("g.txt") == two_people
+    expect read_file("g.txt") == heading
   })
 }
 
@@ -67,14 +66,14 @@ test "the computer goes on from any move as if it had never been broken off" wit
 
 test "a failed write is told before the move, and play goes on" with scenarios {
   on_machine(() => {
-    write_file("g.txt", "{two_people}e5\n")
+    write_file("g.txt", "{heading}e5\n")
     set_disk_fault(:full)
     printed = printed_by("--game g.txt", "a1\nundo\n")
     failed = "Couldn't save to g.txt.\n"
     expect printed.contains("Taken up after 1 move.\n{failed}\nRound 1")
     expect printed.contains("{failed}Brown plays a1.\n")
     expect printed.contains("{failed}The move is taken back.\n")
-    expect printed.count(failed) == 3 and read_file("g.txt") == "{two_people}e5\n"
+    expect printed.count(failed) == 3 and read_file("g.txt") == "{heading}e5\n"
   })
 }
 
@@ -91,11 +90,11 @@ test "a bad record is refused by name, and left alone" with scenarios {
   (contents, reason) = each(
     ("", "it's empty"),
     ("Dear Ann,", "a record has to begin as in: river 7 black human brown medium"),
-    ("{two_people}length 17", "its length isn't a whole number from 1 to 16"),
-    ("{two_people}length 1 e5 a1 a3", "move 3 comes after the last round"),
-    ("{two_people}e5 a1 z1", "move 3 isn't a cell, such as c3"),
-    ("{two_people}e5 e5", "move 2 is on a cell that's taken"),
-    ("{two_people}a6", "move 1 is too far downstream"),
+    ("{heading}length 17", "its length isn't a whole number from 1 to 16"),
+    ("{heading}length 1 e5 a1 a3", "move 3 comes after the last round"),
+    ("{heading}e5 a1 z1", "move 3 isn't a cell, such as c3"),
+    ("{heading}e5 e5", "move 2 is on a cell that's taken"),
+    ("{heading}a6", "move 1 is too far downstream"),
     ("{finished_record}c1", "move 33 comes after the last round"),
   )
 
@@ -109,26 +108,26 @@ test "a bad record is refused by name, and left alone" with scenarios {
 
 test "a file that can't be read isn't taken for a new game" with scenarios {
   on_machine(() => {
-    write_file("games/g.txt", two_people)
+    write_file("games/g.txt", heading)
     expect refusal_of("--game games", 1).contains("games")
   })
 }
 
 test "a river that isn't the record's is refused" with scenarios {
   on_machine(() => {
-    write_file("g.txt", two_people)
+    write_file("g.txt", heading)
     _ = refusal_of("--game g.txt --river 8 --black easy", 2)
-    expect read_file("g.txt") == two_people
+    expect read_file("g.txt") == heading
   })
 }
 
 test "save moves the game to another file, and leaves the first as it was then" with scenarios {
   on_machine(() => {
-    write_file("g.txt", "{two_people}e5 a1\na3\n")
+    write_file("g.txt", "{heading}e5 a1\na3\n")
     typed = "undo\nsave\nsave none/x.txt\n  SAVE Monday Night.txt \na5\nsave g.txt\nq\n"
     expect printed_by("--game g.txt", typed) == saved_elsewhere
-    expect read_file("g.txt") == "{two_people}e5 a1\n"
-    expect read_file("Monday Night.txt") == "{two_people}e5 a1\na5\n"
+    expect read_file("g.txt") == "{heading}e5 a1\n"
+    expect read_file("Monday Night.txt") == "{heading}e5 a1\na5\n"
 
     expect printed_by("--game 'Monday Night.txt' --black hard", "undo\nundo\nundo\nq\n")
       == new_player
@@ -140,7 +139,7 @@ test "save starts to keep a game, and can be given that name again" with scenari
   on_machine(() => {
     printed = printed_by("--river 7 --brown human", "e5\nsave g.txt\na1\nsave g.txt\na3\n")
     expect printed.count("Saved to g.txt.\n") == 2
-    expect read_file("g.txt") == "{two_people}e5 a1\na3\n"
+    expect read_file("g.txt") == "{heading}e5 a1\na3\n"
   })
 }
 
@@ -157,7 +156,7 @@ test "after a save that's refused or fails, the game is kept where it was" with 
     write_file("letters/ann.txt", "Dear Ann,")
     printed = printed_by("--river 7 --brown human --game g.txt", "save {name}\ne5\n")
     expect printed.contains("\n{reply}\n") and not printed.contains("Saved")
-    expect read_file("g.txt") == "{two_people}e5\n" and read_file("letters/ann.txt") == "Dear Ann,"
+    expect read_file("g.txt") == "{heading}e5\n" and read_file("letters/ann.txt") == "Dear Ann,"
   })
 }
 
@@ -194,7 +193,7 @@ test "another line is kept once it's saved" with scenarios {
   on_machine(() => {
     write_file("done.txt", finished_record)
     _ = printed_by("--game done.txt --round 2 --brown human", "undo\nsave line.txt\ne4\n")
-    expect read_file("line.txt") == "{two_people}e5 e4\n"
+    expect read_file("line.txt") == "{heading}e5 e4\n"
     expect read_file("done.txt") == finished_record
   })
 }
@@ -202,11 +201,11 @@ test "another line is kept once it's saved" with scenarios {
 test "a record has reached a round once the rounds before it are complete" with scenarios {
   (moves, reached) = each(("", 1), ("e5", 1), ("e5 a1", 2), ("e5 a1 a3", 2), ("e5 a1 a3 e1", 3))
   on_machine(() => {
-    write_file("g.txt", "{two_people}{moves}")
+    write_file("g.txt", "{heading}{moves}")
     printed = printed_by("--game g.txt --round {reached}")
     expect printed.contains("Taken up after {2 * reached - 2} moves.\n\nRound {reached} of 16\n")
     _ = refusal_of("--game g.txt --round {reached + 1}", 2)
-    expect read_file("g.txt") == "{two_people}{moves}"
+    expect read_file("g.txt") == "{heading}{moves}"
   })
 }
 

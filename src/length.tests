@@ -2,14 +2,13 @@
 import server/scenarios { read_file, write_file }
 import ./game
 import ./helpers/machine { on_machine, printed_by, refusal_of }
-import ./helpers/replay { finished_record, three_round_record }
+import ./helpers/records { finished_record, heading, three_round_record }
 
 const one_round: Str = embed "transcripts/one_round.txt"
 const three_rounds: Str = embed "transcripts/three_rounds.txt"
 const last_hint: Str = embed "transcripts/last_hint.txt"
 const short_against_hard: Str = embed "transcripts/short_against_hard.txt"
 const full_length: Str = embed "transcripts/full_length.txt"
-const two_people = "river 7\nblack human\nbrown human\n"
 
 test "a game of one round ends after two patches, and can't be undone" with scenarios {
   on_machine(() => {
@@ -43,7 +42,7 @@ test "a length of 16 prints and keeps what no length does" with scenarios {
   on_machine(() => {
     expect printed_by("--river 7 --brown human {option}", "e5\na1\nq\n") == full_length
     _ = printed_by("--river 7 --brown human {option} --game g.txt", "e5\na1\nq\n")
-    expect read_file("g.txt") == "{two_people}e5 a1\n"
+    expect read_file("g.txt") == "{heading}e5 a1\n"
   })
 }
 
@@ -88,7 +87,7 @@ test "a short game goes on from any move as if it had never been broken off" wit
 }
 
 test "a length that isn't the record's is refused" with scenarios {
-  short = "{two_people}length 3\ne5\n"
+  short = "{heading}length 3\ne5\n"
   (record, rounds, asked) =
     each((finished_record, 16, 15), (three_round_record, 3, 4), (short, 3, 2), (short, 3, 16))
   options = "--length {asked} {each("", "--round 1")}"
@@ -102,9 +101,9 @@ test "a length that isn't the record's is refused" with scenarios {
 
 test "another line has the record's length, and can't start after its last round" with scenarios {
   on_machine(() => {
-    write_file("g.txt", "{two_people}length 2\ne5 a1\na3 e1\n")
+    write_file("g.txt", "{heading}length 2\ne5 a1\na3 e1\n")
     expect printed_by("--game g.txt --round 2", "save line.txt\n").contains("\nRound 2 of 2\n")
-    expect read_file("line.txt") == "{two_people}length 2\ne5 a1\n"
+    expect read_file("line.txt") == "{heading}length 2\ne5 a1\n"
     expect refusal_of("--game g.txt --round 3", 2).contains("which is 2")
   })
 }

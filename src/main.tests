@@ -7,7 +7,7 @@ import ./game { Game, Round }
 import ./helpers/machine { on_machine, printed_by }
 import ./models/model_session { Sitting, file_names }
 import ./player { Player }
-import ./helpers/replay { black_wins }
+import ./helpers/records { black_wins }
 import ./view
 
 // Runs the program to its end, and returns what it printed.
@@ -25,7 +25,7 @@ fn transcript(arguments: Str, input: Str) -> Text {
 const watched: Str = embed "transcripts/watched.txt"
 const mistakes: Str = embed "transcripts/mistakes.txt"
 const two_rounds: Str = embed "transcripts/two_rounds.txt"
-const two_people = "--river 1 --brown human"
+const both_human = "--river 1 --brown human"
 
 test "two people can play a whole game" with scenarios {
   var expected = Game(1), input = ""
@@ -35,7 +35,7 @@ test "two people can play a whole game" with scenarios {
   }
 
   while expected.run_on() is not none {}
-  printed = transcript(two_people, input)
+  printed = transcript(both_human, input)
   expect printed.count(" plays ") == 32
   expect printed.ends_with("{view.accounts(expected.river)}\n{view.outcome(expected)}\n")
 }
@@ -73,13 +73,13 @@ test "every shift after the last round is reported, and the end can't be undone"
 }
 
 test "a capture is announced and drawn" with scenarios {
-  printed = transcript(two_people, "b1\na2\n")
+  printed = transcript(both_human, "b1\na2\n")
   expect printed.contains("Brown plays a2.\nThe river shifts. Brown loses a3.\n")
   expect printed.contains("After the shift") and printed.contains("a >    . = o = . ~ = ~ ~ =\n")
 }
 
 test "a refused move is explained, and costs no turn" with scenarios {
-  printed = transcript(two_people, "a1\na7\nz9\nc3\n")
+  printed = transcript(both_human, "a1\na7\nz9\nc3\n")
   prompt = "Black (X) to play, with one reply before the shift."
   expect printed.contains("""
     {prompt}
@@ -111,24 +111,24 @@ test "a game between computers shows each round" with scenarios {
 }
 
 test "quitting and the end of input both leave the game" with scenarios {
-  printed = transcript(two_people, each("", "quit\nc3\n"))
+  printed = transcript(both_human, each("", "quit\nc3\n"))
   expect printed.ends_with("The game is left unfinished.\n") and not printed.contains(" plays ")
 }
 
 test "help has the rules, and board shows the river again" with scenarios {
-  printed = transcript(two_people, "help\nboard\n")
+  printed = transcript(both_human, "help\nboard\n")
   expect printed.contains("RULES") and printed.count("Round 1 of 16") == 2
 }
 
 test "the help gives the game's real limits" with scenarios {
-  printed = transcript(two_people, "help\n")
+  printed = transcript(both_human, "help\n")
   expect printed.contains("open water in columns 1 to {game.headwaters},")
   expect printed.contains("the mouth, after column {board.column_count},")
   expect printed.contains("After {game.most_rounds} rounds,")
 }
 
 test "try shows a move's future, and doesn't play it" with scenarios {
-  printed = transcript(two_people, "b1\ntry a2 4\ntry a1\npreview 1\n")
+  printed = transcript(both_human, "b1\ntry a2 4\ntry a1\npreview 1\n")
   expect printed.contains("""
            Shift +1                Shift +2                Shift +3
            1 2 3 4 5 6 7 8 9 10    1 2 3 4 5 6 7 8 9 10    1 2 3 4 5 6 7 8 9 10
@@ -192,7 +192,7 @@ test "undo takes back a move and the replies, as if they'd never been played" wi
 }
 
 test "between two people, undo returns the turn to whoever moved last" with scenarios {
-  printed = transcript(two_people, "b1\na2\nundo\nundo\nb1\n")
+  printed = transcript(both_human, "b1\na2\nundo\nundo\nb1\n")
   expect printed.count("Round 1 of 16") == 5 and printed.count("Black plays b1.") == 2
 }
 

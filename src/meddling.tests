@@ -1,10 +1,8 @@
 // Makes up sittings during which others change the files, and checks each reply and each file.
 import server/scenarios { HostProcess, main_host, read_file, remove_file, write_file }
 import ./game { Round }
-import ./helpers/machine { make_folder, on_machine, rename, reply_to, start_sitting }
+import ./helpers/machine { make_folder, offer, on_machine, rename, reply_to, start_sitting }
 import ./record { Record }
-
-const offer = "This game isn't saved. Type save FILE to keep it, or quit.\n"
 
 type Name = g | h
 

@@ -2,7 +2,7 @@
 import server/scenarios { read_file, write_file }
 import ./game { Round }
 import ./helpers/machine { on_machine, printed_by, refusal_of }
-import ./helpers/replay { random_record }
+import ./helpers/records { heading, random_record }
 
 const marked: Str = embed "transcripts/marked.txt"
 const cut_short: Str = embed "transcripts/cut_short.txt"
@@ -12,15 +12,15 @@ test "a record with a byte order mark is taken up, and is written without it" wi
   on_machine(() => {
     write_file("marked.txt", "{mark}river 7\r\nblack human\r\nbrown human\r\ne5 a1\r\n")
     expect printed_by("--game marked.txt", "a3\nq\n") == marked
-    expect read_file("marked.txt") == "river 7\nblack human\nbrown human\ne5 a1\na3\n"
+    expect read_file("marked.txt") == "{heading}e5 a1\na3\n"
   })
 }
 
 test "a record that's cut short is played at the length that it gives" with scenarios {
   on_machine(() => {
-    write_file("cut.txt", "river 7\nblack human\nbrown human\nlength 1")
+    write_file("cut.txt", "{heading}length 1")
     expect printed_by("--game cut.txt", "e5\na1\n") == cut_short
-    expect read_file("cut.txt") == "river 7\nblack human\nbrown human\nlength 1\ne5 a1\n"
+    expect read_file("cut.txt") == "{heading}length 1\ne5 a1\n"
   })
 }
 

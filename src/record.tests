@@ -1,4 +1,4 @@
-import ./helpers/replay { black_wins, game_after, random_record, record_after }
+import ./helpers/records { black_wins, game_after, heading, random_record, record_after }
 
 test "a record's first moves lead where they led before" {
   count = each(0..=32)
@@ -28,8 +28,6 @@ test moves_left_by_undo {
   :hard, :human, 1  => none
   :hard, :easy, 5   => none
 }
-
-const heading = "river 7\nblack human\nbrown human\n"
 
 expect record_after(7, "").text() == heading
 expect record_after(7, "e5 a1 a3").text() == "{heading}e5 a1\na3\n"

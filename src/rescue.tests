@@ -1,22 +1,21 @@
 // These tests end games whose last move couldn't be saved.
 import server/scenarios { read_file, write_file }
-import ./helpers/machine { on_machine, printed_by }
+import ./helpers/machine { offer, on_machine, printed_by }
+import ./helpers/records { drawn_record }
 
 const rescued: Str = embed "transcripts/rescued.txt"
 const rescue_declined: Str = embed "transcripts/rescue_declined.txt"
 const saved_in_time: Str = embed "transcripts/saved_in_time.txt"
 const left_unsaved: Str = embed "transcripts/left_unsaved.txt"
-const one_round = "--river 7 --brown human --length 1 --game none/g.txt"
-const drawn = "river 7\nblack human\nbrown human\nlength 1\ne5 a1\n"
-const offer = "This game isn't saved. Type save FILE to keep it, or quit.\n"
+const in_missing_folder = "--river 7 --brown human --length 1 --game none/g.txt"
 
 test "a game that ends unsaved asks until a save works" with scenarios {
   on_machine(() => {
     write_file("other.txt", "milk\n")
     typed =
       "e5\na1\nundo\n\nsave\nsave none/g.txt\nsave other.txt\nSAVE Rescue.txt\nsave again.txt\n"
-    expect printed_by(one_round, typed) == rescued
-    expect read_file("Rescue.txt") == drawn
+    expect printed_by(in_missing_folder, typed) == rescued
+    expect read_file("Rescue.txt") == drawn_record
     expect read_file("other.txt") == "milk\n" and read_file("again.txt") is none
   })
 }
@@ -33,7 +32,7 @@ test "quitting and the end of input both decline to save it" with scenarios {
 test "any other line only gets the offer again" with scenarios {
   line = each("c3", "hint", "help", "board", "preview", "preview 99", "try", "what")
   on_machine(() => {
-    expect printed_by(one_round, "e5\na1\n{line}\n").ends_with("5 to 5.\n{offer}{offer}")
+    expect printed_by(in_missing_folder, "e5\na1\n{line}\n").ends_with("5 to 5.\n{offer}{offer}")
   })
 }
 
@@ -49,15 +48,15 @@ test "a game between computers can be rescued too" with scenarios {
 
 test "a game whose last move was saved just ends, whatever failed before" with scenarios {
   on_machine(() => {
-    expect printed_by(one_round, "e5\nsave g.txt\na1\nsave h.txt\n") == saved_in_time
-    expect read_file("g.txt") == drawn and read_file("h.txt") is none
+    expect printed_by(in_missing_folder, "e5\nsave g.txt\na1\nsave h.txt\n") == saved_in_time
+    expect read_file("g.txt") == drawn_record and read_file("h.txt") is none
   })
 }
 
 test "a game that isn't being kept just ends, even after a save has failed" with scenarios {
   options = each("--river 7 --brown human --length 1", "--game drawn.txt --round 1")
   on_machine(() => {
-    write_file("drawn.txt", drawn)
+    write_file("drawn.txt", drawn_record)
     expect printed_by(options, "e5\nsave none/g.txt\na1\nsave h.txt\n").ends_with("5 to 5.\n")
     expect read_file("h.txt") is none
   })

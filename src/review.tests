@@ -1,7 +1,7 @@
 import server/scenarios { read_file, write_file }
 import ./helpers/machine { on_machine, printed_by, refusal_of }
 import ./models/model_review
-import ./helpers/replay {
+import ./helpers/records {
   black_wins, finished_record, random_record, record_after, three_round_record,
 }
 

@@ -2,10 +2,9 @@
 import tasks
 import server/scenarios { main_host, read_file, set_disk_fault, write_file }
 import ./helpers/machine { make_folder, on_machine, printed_by, rename, reply_to, start_sitting }
-import ./helpers/replay { finished_record }
+import ./helpers/records { finished_record, heading }
 
 const arguments = "--river 7 --brown human"
-const two_people = "river 7\nblack human\nbrown human\n"
 
 fn holds_other(name: Str) -> Text { "Couldn't save to {name}, which now holds something else.\n" }
 
@@ -27,7 +26,7 @@ test "an empty drive that's plugged in late gets the game" with scenarios {
     sitting = start_sitting("{arguments} --game usb/g")
     make_folder("usb")
     expect reply_to(sitting, "e5").starts_with("Black plays e5.\n")
-    expect read_file("usb/g") == "{two_people}e5\n"
+    expect read_file("usb/g") == "{heading}e5\n"
   })
 }
 
@@ -40,12 +39,12 @@ test "a drive that's unplugged for a move gets it with the next" with scenarios 
 
     rename("away", "usb")
     expect reply_to(sitting, "a1").starts_with("Brown plays a1.\n")
-    expect read_file("usb/g") == "{two_people}e5 a1\n"
+    expect read_file("usb/g") == "{heading}e5 a1\n"
   })
 }
 
 test "whatever is moved to the kept name is left alone, even on a full disk" with scenarios {
-  other = each("milk\n", "", two_people.upper_ascii(), two_people + " ".repeat(10_000))
+  other = each("milk\n", "", heading.upper_ascii(), heading + " ".repeat(10_000))
   is_full = each(false, true)
   on_machine(() => {
     sitting = start_sitting("{arguments} --game g")
@@ -65,9 +64,9 @@ test "a file that can't be read is left alone, until it can" with scenarios {
     expect reply_to(sitting, "save g").starts_with("Couldn't save to g.\nBrown (O) to play")
 
     main_host().edit_disk((edit disk) => disk.denied = [])
-    expect read_file("g") == two_people
+    expect read_file("g") == heading
     expect reply_to(sitting, "a1").starts_with("Brown plays a1.\n")
-    expect read_file("g") == "{two_people}e5 a1\n"
+    expect read_file("g") == "{heading}e5 a1\n"
   })
 }
 
@@ -78,7 +77,7 @@ test "a forgotten sitting leaves another's game alone, and can save its own" wit
 
     expect reply_to(first, "e4").starts_with("{holds_other("g")}Black plays e4.\n")
     expect reply_to(first, "save h").starts_with("Saved to h.\n")
-    expect read_file("g") == "{two_people}e5 a1\n" and read_file("h") == "{two_people}e4\n"
+    expect read_file("g") == "{heading}e5 a1\n" and read_file("h") == "{heading}e4\n"
   })
 }
 
@@ -86,7 +85,7 @@ test "of two sittings that play in one file at once, neither wipes the other's m
     with scenarios {
   moves = ["e5", "a1"]
   on_machine(() => {
-    if each(true, false) { write_file("g", two_people) }
+    if each(true, false) { write_file("g", heading) }
     printed = simulate(
       only: [],
       () => tasks.map(moves, move => printed_by("{arguments} --game g", "{move}\n")),
@@ -95,7 +94,7 @@ test "of two sittings that play in one file at once, neither wipes the other's m
 
     // The file has just the moves that came with no warning, and there's at least one.
     kept = read_file("g") else panic("the game was lost")
-    expect ["e5\n", "a1\n", "e5 a1\n", "a1 e5\n"].any(played => kept == two_people + played)
+    expect ["e5\n", "a1\n", "e5 a1\n", "a1 e5\n"].any(played => kept == heading + played)
     for at, move in moves {
       expect kept.contains(move) == not printed[at].contains(holds_other("g"))
     }

@@ -1,7 +1,7 @@
 import ./helpers/drawing { board_of }
 import ./models/model { Model }
 import ./models/model_view
-import ./helpers/replay { black_wins, brown_wins, game_after }
+import ./helpers/records { black_wins, brown_wins, game_after }
 
 test "the position shows the river now and after the shift, with the posted speeds" {
   var now = River(1)

@@ -3,6 +3,9 @@ import io
 import server/scenarios { HostProcess, main_host, run_command, start_command, wait }
 import ../main
 
+// What the program prints after the result of a game that isn't saved.
+pub const offer = "This game isn't saved. Type save FILE to keep it, or quit.\n"
+
 pub fn on_machine(scene: fn()) { scenarios.run(main.main, autostart: false, scene) }
 
 // Runs the program to its end, and returns what it printed.

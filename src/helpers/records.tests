@@ -1,8 +1,14 @@
-// Lets tests reach a position by listing the moves that lead to it.
+// Records and games for the tests to share.
 import random
 import ../command
 import ../game { Game, Round }
 import ../record { Record }
+
+// The first lines of a record of two people's game on river 7.
+pub const heading = "river 7\nblack human\nbrown human\n"
+
+// The record of a whole game of one round, which is drawn, 5 to 5.
+pub const drawn_record = "{heading}length 1\ne5 a1\n"
 
 // Two whole games on river 3.
 pub const black_wins =
