@@ -1,3 +1,5 @@
+import ./helpers/records { random_record }
+
 // The margin that `player` can force, by trying every line of play.
 fn plain_margin(now: Game, player: Color, depth: Int) -> Int {
   if depth == 0 or now.is_finished() {
@@ -11,19 +13,10 @@ fn plain_margin(now: Game, player: Color, depth: Int) -> Int {
   (if now.to_move() == player { margins.max() } else { margins.min() }) else panic("no moves")
 }
 
-fn random_position(number: Int, turns: Int, rounds: game.Round = 16) -> Game {
-  var now = Game(number, rounds), rng = random.new(number)
-  for _ in 0..turns {
-    now = after(now, rng.choice(now.moves()) else panic("no moves"))
-  }
-
-  now
-}
-
 test "pruning never costs the best move" {
   turns = each(0, 5, 10, 15, 29, 30, 31)
   depth = each(1..=4)
-  now = random_position(turns + depth, turns)
+  now = random_record(turns + depth, turns).game
   player = now.to_move() else panic("the game is over")
   chosen = after(now, choose(now, depth, 0))
   expect plain_margin(chosen, player, depth - 1) == plain_margin(now, player, depth)
@@ -32,7 +25,7 @@ test "pruning never costs the best move" {
 test "every move's value is exact, and not only the best one's" {
   turns = each(0, 5, 10, 15, 29, 30, 31)
   depth = each(1..=4)
-  now = random_position(turns + depth, turns)
+  now = random_record(turns + depth, turns).game
   player = now.to_move() else panic("the game is over")
   for spot in now.moves() {
     expect value(now, spot, depth) == plain_margin(after(now, spot), player, depth - 1)
@@ -43,7 +36,7 @@ test "every move's value is exact, and not only the best one's" {
 test "near the end of a short game, no level counts on a turn that won't come" {
   (rounds, turns_left, depth) = (each(2, 3, 15), each(1..=3), each(1, 2, 4, 6))
   turns = 2 * rounds - turns_left
-  (short, full) = (random_position(15, turns, rounds), random_position(15, turns))
+  (short, full) = (random_record(15, turns, rounds).game, random_record(15, turns).game)
   expect short.river == full.river
 
   player = full.to_move() else panic("the game is over")
@@ -59,7 +52,7 @@ fn searched_margin(now: Game, player: Color, depth: Int) -> Int {
 // Trying every line is too slow past four turns, so each depth is checked by the one before it.
 test "up to expert's six turns, a search is as good as searching each move by itself" {
   // The sixth turn seldom changes which move is best, but on river 2 after ten turns it does.
-  now = random_position(2, each(0, 5, 10, 15, 26))
+  now = random_record(2, each(0, 5, 10, 15, 26)).game
   depth = each(4..=6)
   player = now.to_move() else panic("the game is over")
   best = now.moves().map(spot => searched_margin(after(now, spot), player, depth - 1)).max()

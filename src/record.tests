@@ -1,10 +1,14 @@
-import ./helpers/records { black_wins, game_after, heading, random_record, record_after }
+import ./helpers/records { black_wins, heading, random_record, record_after }
 
 test "a record's first moves lead where they led before" {
   count = each(0..=32)
   moves = black_wins.words().list()[..count].join(" ")
   earlier = record_after(3, black_wins).first_moves(count)
-  expect earlier == record_after(3, moves) and earlier.game == game_after(3, moves)
+  expect earlier == record_after(3, moves)
+
+  var unrecorded = Game(3)
+  for spot in earlier.moves { _ = unrecorded.play(spot) }
+  expect earlier.game == unrecorded
 }
 
 test "a refused move isn't recorded" {

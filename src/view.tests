@@ -1,7 +1,7 @@
 import ./helpers/drawing { board_of }
 import ./models/model { Model }
 import ./models/model_view
-import ./helpers/records { black_wins, brown_wins, game_after }
+import ./helpers/records { black_wins, brown_wins, record_after }
 
 test "the position shows the river now and after the shift, with the posted speeds" {
   var now = River(1)
@@ -62,7 +62,7 @@ test "absorbed patches are drawn small, and named" {
 }
 
 test "a preview of any length shows what the model says" {
-  now = game_after(3, "e4 e5 a3 e1 e1 a5 d1")
+  now = record_after(3, "e4 e5 a3 e1 e1 a5 d1").game
   var modeled = Model(3)
   for (lane, column) in [(4, 3), (4, 4), (0, 2), (4, 0), (4, 0), (0, 4), (3, 0)] {
     _ = modeled.play(lane, column)
@@ -82,7 +82,7 @@ test "the accounts say where every patch is" {
 }
 
 test "each count has its own place in the accounts" {
-  now = game_after(3, "e4 e5 a3 e1 e1 a5 d1 d4 e1 a1 a1 e4 b1 b2 e3 d2 e1 a1")
+  now = record_after(3, "e4 e5 a3 e1 e1 a5 d1 d4 e1 a1 a1 e4 b1 b2 e3 d2 e1 a1").game
   expect accounts(now.river) == """
     Black (X): 4 points. Placed 9 = 1 scored + 5 absorbed + 3 in the river.
     Brown (O): 13 points. Placed 9 = 4 scored + 2 absorbed + 3 in the river.
@@ -92,7 +92,7 @@ test "each count has its own place in the accounts" {
 test "the outcome names the winner, and gives the winner's score first" {
   (moves, expected) =
     each((black_wins, "Black wins, 22 to 20."), (brown_wins, "Brown wins, 46 to 36."))
-  var finished = game_after(3, moves)
+  var finished = record_after(3, moves).game
   while finished.run_on() is not none {}
   expect outcome(finished) == expected
 }
@@ -100,6 +100,6 @@ test "the outcome names the winner, and gives the winner's score first" {
 expect outcome(Game(1)) == "It's a draw, 0 to 0."
 
 test "the prompt says whether a reply comes before the shift" {
-  expect turn_order(game_after(1, each("", "b1 a2"))) == "with one reply before the shift"
-  expect turn_order(game_after(1, each("b1", "b1 a2 c3"))) == "and then the river shifts"
+  expect turn_order(record_after(1, each("", "b1 a2")).game) == "with one reply before the shift"
+  expect turn_order(record_after(1, each("b1", "b1 a2 c3")).game) == "and then the river shifts"
 }

@@ -1,7 +1,7 @@
 // Records and games for the tests to share.
 import random
-import ../command
-import ../game { Game, Round }
+import ../board { Spot }
+import ../game { Round }
 import ../record { Record }
 
 // The first lines of a record of two people's game on river 7.
@@ -17,23 +17,11 @@ pub const black_wins =
 pub const brown_wins =
   "e4 e5 a3 e1 e1 a5 d1 d4 e1 a1 a1 e4 b1 b2 e3 d2 e1 a1 e1 a3 d1 a1 a1 d4 d2 d1 a2 e1 e1 a1 a1 d4"
 
-// The game on this river after the listed moves, such as "b1 a2".
-pub fn game_after(river_number: Int, moves: Str) -> Game {
-  var now = Game(river_number)
-  for move in moves.words() {
-    :place(spot) = command.parse(move) else panic("not a cell")
-    _ = now.play(spot)
-  }
-
-  now
-}
-
-// The record of those moves, between two people.
+// The record of two people's game on this river after the listed moves, such as "b1 a2".
 pub fn record_after(river_number: Int, moves: Str) -> Record {
   var record = Record(river_number, :human, :human)
   for move in moves.words() {
-    :place(spot) = command.parse(move) else panic("not a cell")
-    _ = record.play(spot)
+    _ = record.play(Spot.from_name(move) else panic("not a cell"))
   }
 
   record
