@@ -49,19 +49,48 @@ test "the options replace the recorded players, in the file too" with scenarios 
   })
 }
 
-test "the computer goes on from any move as if it had never been broken off" with scenarios {
-  count = each(0, 1, 2, 3, 14, 29, 30, 31)
+// Has the computer play a whole game, and then take it up after `count` moves with `later_options`.
+// The record has `heading_words` words before its moves.
+fn expect_as_if_unbroken(
+  options: Str,
+  rounds: Int,
+  heading_words: Int,
+  count: Int,
+  later_options: Str = "",
+) {
   on_machine(() => {
-    whole = printed_by("--river 5 --black easy --brown medium --game whole.txt")
+    whole = printed_by("{options} --game whole.txt")
     record = read_file("whole.txt") else panic("the game wasn't kept")
     words = record.words().list()
-    expect words.size == 6 + 32
+    expect words.size == heading_words + 2 * rounds
 
-    write_file("part.txt", words[..6 + count].join(" "))
-    rest = printed_by("--game part.txt").lines()[3..].join("\n")
-    expect rest.count(" plays ") == 32 - count and whole.ends_with("\n{rest}\n")
-    expect read_file("part.txt") == record
+    part = words[..heading_words + count].join(" ")
+    write_file("part.txt", part)
+    rest = printed_by("--game part.txt {later_options}").lines()[3..].join("\n")
+    expect rest.count(" plays ") == 2 * rounds - count and whole.ends_with("\n{rest}\n")
+
+    // A finished game is only shown, so its file stays as it was.
+    expect read_file("part.txt") == if count == 2 * rounds { part } else { record }
   })
+}
+
+test "the computer goes on from any move as if it had never been broken off" with scenarios {
+  expect_as_if_unbroken(
+    "--river 5 --black easy --brown medium",
+    rounds: 16,
+    heading_words: 6,
+    count: each(0, 1, 2, 3, 14, 29, 30, 31),
+  )
+}
+
+test "a short game goes on from any move as if it had never been broken off" with scenarios {
+  expect_as_if_unbroken(
+    "--river 15 --black hard --brown hard --length 3",
+    rounds: 3,
+    heading_words: 8,
+    count: each(0..=6),
+    later_options: each("", "--length 3"),
+  )
 }
 
 test "a failed write is told before the move, and play goes on" with scenarios {

@@ -70,22 +70,6 @@ test "both kinds of help explain the option" with scenarios {
   })
 }
 
-test "a short game goes on from any move as if it had never been broken off" with scenarios {
-  (count, option) = (each(0..=6), each("", "--length 3"))
-  on_machine(() => {
-    whole = printed_by("--river 15 --black hard --brown hard --length 3 --game whole.txt")
-    record = read_file("whole.txt") else panic("the game wasn't kept")
-    words = record.words().list()
-    expect words.size == 8 + 6
-
-    part = words[..8 + count].join(" ")
-    write_file("part.txt", part)
-    rest = printed_by("--game part.txt {option}").lines()[3..].join("\n")
-    expect rest.count(" plays ") == 6 - count and whole.ends_with("\n{rest}\n")
-    expect read_file("part.txt") == if count == 6 { part } else { record }
-  })
-}
-
 test "a length that isn't the record's is refused" with scenarios {
   short = "{heading}length 3\ne5\n"
   (record, rounds, asked) =
