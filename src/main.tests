@@ -219,7 +219,7 @@ test "a hint is the hard level's move, and isn't played" with scenarios {
   })
 }
 
-fn expect_as_modeled(sitting: Sitting, options: Str = "") {
+fn expect_sitting_as_modeled(sitting: Sitting, options: Str = "") {
   [black, brown] = sitting.asked_for
   arguments = "--river {sitting.river_number} --black {black} --brown {brown} {options}"
   expect printed_by(arguments, sitting.typed) == sitting.printed
@@ -231,7 +231,7 @@ const pairings = [["human", "human"], ["human", "easy"], ["medium", "human"], ["
 test "all that a sitting prints is what the model says" (number: Int, seed: Int, line_count: u8)
     with scenarios {
   players = pairings[seed.floor_mod(pairings.size)]
-  on_machine(() => expect_as_modeled(Sitting(number, players, seed, line_count)))
+  on_machine(() => expect_sitting_as_modeled(Sitting(number, players, seed, line_count)))
 }
 
 // A generated sitting may stop early, so these make sure that whole games are compared too.
@@ -239,7 +239,7 @@ test "all that a whole game prints is what the model says" with scenarios {
   number = each(1..=3)
   sitting = Sitting(number, each(pairings), seed: number, line_count: 1000)
   expect sitting.moves.size == 32 and sitting.printed.contains(" loses ")
-  on_machine(() => expect_as_modeled(sitting))
+  on_machine(() => expect_sitting_as_modeled(sitting))
 }
 
 // Plays a sitting that's started with `options`, and then another that takes its game up.
@@ -259,8 +259,8 @@ fn expect_taken_up_as_modeled(
 
   name = first.kept_as else panic("the game wasn't kept")
   on_machine(() => {
-    expect_as_modeled(first, "--game g.txt {options}")
-    expect_as_modeled(later, "--game '{name}' {round.map(n => "--round {n}") else ""}")
+    expect_sitting_as_modeled(first, "--game g.txt {options}")
+    expect_sitting_as_modeled(later, "--game '{name}' {round.map(n => "--round {n}") else ""}")
   })
 }
 

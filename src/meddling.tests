@@ -118,7 +118,7 @@ fn World.take_step(edit self, sitting: HostProcess, step: Step) {
 }
 
 // Plays the steps, until they run out or the sitting should have ended.
-fn expect_as_modeled(rounds: Round, start: Start, steps: [Step]) {
+fn expect_files_as_modeled(rounds: Round, start: Start, steps: [Step]) {
   on_machine(() => {
     var world = World { record: Record(7, :human, :human, rounds) }
     make_folder("usb")
@@ -153,7 +153,7 @@ test "a sitting writes its file just when that's missing, or holds what it last 
   start: Start,
   steps: List<Step>,
 ) with scenarios {
-  expect_as_modeled(16, start, steps)
+  expect_files_as_modeled(16, start, steps)
 }
 
 test "a kept game only ends by itself once it's in its file, and until then offers to save" (
@@ -162,5 +162,5 @@ test "a kept game only ends by itself once it's in its file, and until then offe
   after: List<Step>,
 ) with scenarios {
   last_round: List<Step> = [:move, :move]
-  expect_as_modeled(1, start, before + last_round + after)
+  expect_files_as_modeled(1, start, before + last_round + after)
 }

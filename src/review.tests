@@ -75,7 +75,7 @@ test "a level never faults its own moves" with scenarios {
   })
 }
 
-fn expect_as_modeled(game: Record, level: Str, depth: Int) {
+fn expect_review_as_modeled(game: Record, level: Str, depth: Int) {
   on_machine(() => {
     write_file("g.txt", game.text())
     expect printed_by("--review g.txt --judge {level}") == model_review.review(game, depth)
@@ -83,17 +83,17 @@ fn expect_as_modeled(game: Record, level: Str, depth: Int) {
 }
 
 test "easy's review of any game is what the model says" (number: Int, count: u8) with scenarios {
-  expect_as_modeled(random_record(number, count % 33), "easy", 1)
+  expect_review_as_modeled(random_record(number, count % 33), "easy", 1)
 }
 
 test "medium's review of a whole game is what the model says" with scenarios {
-  expect_as_modeled(each(record_after(3, black_wins), random_record(1, 32)), "medium", 2)
+  expect_review_as_modeled(each(record_after(3, black_wins), random_record(1, 32)), "medium", 2)
 }
 
 test "a short game is judged at its own length, as the model says" with scenarios {
   (level, depth, rounds) =
     each(("easy", 1, 15), ("medium", 2, 1), ("medium", 2, 5), ("hard", 4, 2), ("expert", 6, 2))
-  expect_as_modeled(random_record(15, 2 * rounds, rounds), level, depth)
+  expect_review_as_modeled(random_record(15, 2 * rounds, rounds), level, depth)
 }
 
 test "a review needs a sound record" with scenarios {
