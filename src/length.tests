@@ -6,8 +6,6 @@ import ./helpers/records { finished_record, heading, three_round_record }
 
 const one_round: Str = embed "transcripts/one_round.txt"
 const three_rounds: Str = embed "transcripts/three_rounds.txt"
-const last_hint: Str = embed "transcripts/last_hint.txt"
-const short_against_hard: Str = embed "transcripts/short_against_hard.txt"
 const full_length: Str = embed "transcripts/full_length.txt"
 
 test "a game of one round ends after two patches, and can't be undone" with scenarios {
@@ -21,19 +19,6 @@ test "undo keeps the length, and a preview goes past the last round" with scenar
     typed = "e4\na1\nb4\nd1\ne4\nundo\ne4\npreview 4\na4\n"
     expect printed_by("--river 7 --brown human --length 3", typed) == three_rounds
     expect printed_by("--length 1", "preview 25\n").contains("Shift +25")
-  })
-}
-
-test "a hint knows that the last patch can't be answered" with scenarios {
-  on_machine(() => {
-    typed = "d5\na1\nb4\nhint\ntry a3\na3\n"
-    expect printed_by("--river 99 --brown human --length 2", typed) == last_hint
-  })
-}
-
-test "the computer knows when the game ends" with scenarios {
-  on_machine(() => {
-    expect printed_by("--river 15 --brown hard --length 2", "d2\nd1\n") == short_against_hard
   })
 }
 

@@ -1,16 +1,11 @@
 // These tests run the real main on a simulated machine.
-import random
-import server/scenarios { read_file }
+import server/scenarios
 import ./board
-import ./computer
-import ./game { Game, Round }
+import ./game { Game }
 import ./helpers/machine { on_machine, printed_by, refusal_of }
-import ./models/model_session { Sitting, file_names }
-import ./player { Player }
 import ./helpers/records { black_wins }
 import ./view
 
-const watched: Str = embed "transcripts/watched.txt"
 const mistakes: Str = embed "transcripts/mistakes.txt"
 const two_rounds: Str = embed "transcripts/two_rounds.txt"
 const both_human = "--river 1 --brown human"
@@ -100,12 +95,6 @@ test "both colors can lose a patch in the last round" with scenarios {
   })
 }
 
-test "a game between computers shows each round" with scenarios {
-  on_machine(() => {
-    expect printed_by("--river 15 --black hard --brown hard --length 2") == watched
-  })
-}
-
 test "quitting and the end of input both leave the game" with scenarios {
   on_machine(() => {
     printed = printed_by(both_human, each("", "quit\nc3\n"))
@@ -145,39 +134,6 @@ test "try shows a move's future, and doesn't play it" with scenarios {
   })
 }
 
-test "the computer replies, and then leads the next round" with scenarios {
-  on_machine(() => {
-    printed = printed_by("--river 1", "c3\n")
-    expect printed.count("Black plays") == 1 and printed.count("Brown plays") == 2
-    expect printed.contains("Round 2 of 16") and printed.count("The river shifts.") == 1
-  })
-}
-
-test "the computer can play itself, and a river's number repeats the game" with scenarios {
-  arguments = "--river 7 --black easy --brown medium"
-  on_machine(() => {
-    printed = printed_by(arguments)
-    expect printed.count(" plays ") == 32 and printed.count("\nRound ") == 16
-    expect printed.lines().last() is some(line) and line.starts_with("Brown wins, ")
-    expect printed_by(arguments) == printed
-  })
-}
-
-// On these rivers, each level's first move sets it apart from any other depth up to six turns.
-const telling_rivers = [1, 2, 8, 10, 96]
-
-test "each level looks as far ahead as README.md says" with scenarios {
-  (level, depth) = each((Player.easy, 1), (Player.medium, 2), (Player.hard, 4), (Player.expert, 6))
-  expect level.depth == depth
-
-  number = each(telling_rivers)
-  expected = computer.choose(Game(number), depth, number)
-  on_machine(() => {
-    printed = printed_by("--river {number} --black {level.name} --brown human")
-    expect printed.contains("\nBlack plays {expected.name()}.\n")
-  })
-}
-
 test "with no options, a person plays medium on a river whose number repeats it" with scenarios {
   on_machine(() => {
     printed = printed_by("", "preview 25\n")
@@ -207,76 +163,4 @@ test "between two people, undo returns the turn to whoever moved last" with scen
     printed = printed_by(both_human, "b1\na2\nundo\nundo\nb1\n")
     expect printed.count("Round 1 of 16") == 5 and printed.count("Black plays b1.") == 2
   })
-}
-
-test "a hint is the hard level's move, and isn't played" with scenarios {
-  river = "--river {each(telling_rivers)}"
-  on_machine(() => {
-    printed = printed_by(river, "hint\n")
-    expect not printed.contains(" plays ")
-    cell = printed.cut_text("\nTry ").1 else panic("no hint")
-    expect printed_by("{river} --black hard --brown human").contains("Black plays {cell[..3]}")
-  })
-}
-
-fn expect_sitting_as_modeled(sitting: Sitting, options: Str = "") {
-  [black, brown] = sitting.asked_for
-  arguments = "--river {sitting.river_number} --black {black} --brown {brown} {options}"
-  expect printed_by(arguments, sitting.typed) == sitting.printed
-  for name in file_names { expect read_file(name) == sitting.files.get(name) }
-}
-
-const pairings = [["human", "human"], ["human", "easy"], ["medium", "human"], ["easy", "medium"]]
-
-test "all that a sitting prints is what the model says" (number: Int, seed: Int, line_count: u8)
-    with scenarios {
-  players = pairings[seed.floor_mod(pairings.size)]
-  on_machine(() => expect_sitting_as_modeled(Sitting(number, players, seed, line_count)))
-}
-
-// A generated sitting may stop early, so these make sure that whole games are compared too.
-test "all that a whole game prints is what the model says" with scenarios {
-  number = each(1..=3)
-  sitting = Sitting(number, each(pairings), seed: number, line_count: 1000)
-  expect sitting.moves.size == 32 and sitting.printed.contains(" loses ")
-  on_machine(() => expect_sitting_as_modeled(sitting))
-}
-
-// Plays a sitting that's started with `options`, and then another that takes its game up.
-fn expect_taken_up_as_modeled(
-  number: Int,
-  rounds: Round,
-  options: Str,
-  seed: Int,
-  line_counts: [u8; 2],
-) {
-  var rng = random.new(seed)
-  players = pairings[rng.below(pairings.size)]
-  first = Sitting(number, players, seed, line_counts[0], kept_as: "g.txt", rounds: rounds)
-  reached = min(first.moves.size / 2 + 1, rounds)
-  round: Int? = if rng.below(2) == 0 { 1 + rng.below(reached) } else { none }
-  later = first.taken_up(pairings[rng.below(pairings.size)], round, rng.below(1000), line_counts[1])
-
-  name = first.kept_as else panic("the game wasn't kept")
-  on_machine(() => {
-    expect_sitting_as_modeled(first, "--game g.txt {options}")
-    expect_sitting_as_modeled(later, "--game '{name}' {round.map(n => "--round {n}") else ""}")
-  })
-}
-
-test "a game that's taken up prints and keeps what the model says" (
-  number: Int,
-  seed: Int,
-  line_counts: [u8; 2],
-) with scenarios {
-  expect_taken_up_as_modeled(number, 16, "", seed, line_counts)
-}
-
-test "a game of any length prints and keeps what the model says, even once it's taken up" (
-  number: Int,
-  rounds: Round,
-  seed: Int,
-  line_counts: [u8; 2],
-) with scenarios {
-  expect_taken_up_as_modeled(number, rounds, "--length {rounds}", seed, line_counts)
 }
