@@ -7,7 +7,6 @@ const new_game: Str = embed "transcripts/new_game.txt"
 const finished: Str = embed "transcripts/finished.txt"
 const saved_elsewhere: Str = embed "transcripts/saved_elsewhere.txt"
 const new_player: Str = embed "transcripts/new_player.txt"
-const another_line: Str = embed "transcripts/another_line.txt"
 
 test "a new game prints as usual, and is kept after each move and undo" with scenarios {
   on_machine(() => {
@@ -207,50 +206,5 @@ test "of two sittings that save to one name at once, only one gets it" with scen
       first_input: "save g.txt\n",
       second_input: "save g.txt\n",
     )
-  })
-}
-
-test "another line can be tried from an earlier round, and the file is left alone" with scenarios {
-  on_machine(() => {
-    write_file("done.txt", finished_record)
-    printed = printed_by("--game done.txt --round 16 --brown human", "save done.txt\ne5\nd2\n")
-    expect printed == another_line and read_file("done.txt") == finished_record
-  })
-}
-
-test "another line is kept once it's saved" with scenarios {
-  on_machine(() => {
-    write_file("done.txt", finished_record)
-    _ = printed_by("--game done.txt --round 2 --brown human", "undo\nsave line.txt\ne4\n")
-    expect read_file("line.txt") == "{heading}e5 e4\n"
-    expect read_file("done.txt") == finished_record
-  })
-}
-
-test "a record has reached a round once the rounds before it are complete" with scenarios {
-  (moves, reached) = each(("", 1), ("e5", 1), ("e5 a1", 2), ("e5 a1 a3", 2), ("e5 a1 a3 e1", 3))
-  on_machine(() => {
-    write_file("g.txt", "{heading}{moves}")
-    printed = printed_by("--game g.txt --round {reached}")
-    expect printed.contains("Taken up after {2 * reached - 2} moves.\n\nRound {reached} of 16\n")
-    _ = refusal_of("--game g.txt --round {reached + 1}", 2)
-    expect read_file("g.txt") == "{heading}{moves}"
-  })
-}
-
-test "a round needs a game, and has to be from 1 to 16" with scenarios {
-  on_machine(() => {
-    write_file("done.txt", finished_record)
-    _ = refusal_of(each("--round 1", "--game done.txt --round 0", "--game done.txt --round 17"), 2)
-  })
-}
-
-test "a round needs a file that's there, and is sound all through" with scenarios {
-  on_machine(() => {
-    expect refusal_of("--game gone.txt --round 1", 1).contains("gone.txt")
-    expect read_file("gone.txt") is none
-
-    write_file("bad.txt", "river 7\nblack human\nbrown medium\ne5 a1\na2\n")
-    expect refusal_of("--game bad.txt --round 1", 1).contains("move 3")
   })
 }

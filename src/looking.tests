@@ -2,24 +2,15 @@
 import server/scenarios { main_host, read_file, write_file }
 import ./game { Round }
 import ./helpers/machine { on_machine, printed_by }
-import ./player { Player }
 import ./helpers/records { drawn_record, random_record }
+import ./player { Player }
 
 const only_shown: Str = embed "transcripts/only_shown.txt"
-const first_round_again: Str = embed "transcripts/first_round_again.txt"
 
 test "a finished game is shown with its recorded players, whatever the options say" with scenarios {
   on_machine(() => {
     write_file("Rescue.txt", drawn_record)
     expect printed_by("--game Rescue.txt --black hard --brown easy") == only_shown
-    expect read_file("Rescue.txt") == drawn_record
-  })
-}
-
-test "with --round, the options replace a finished game's players" with scenarios {
-  on_machine(() => {
-    write_file("Rescue.txt", drawn_record)
-    expect printed_by("--game Rescue.txt --round 1 --black hard", "q\n") == first_round_again
     expect read_file("Rescue.txt") == drawn_record
   })
 }

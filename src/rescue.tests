@@ -54,10 +54,9 @@ test "a game whose last move was saved just ends, whatever failed before" with s
 }
 
 test "a game that isn't being kept just ends, even after a save has failed" with scenarios {
-  options = each("--river 7 --brown human --length 1", "--game drawn.txt --round 1")
   on_machine(() => {
-    write_file("drawn.txt", drawn_record)
-    expect printed_by(options, "e5\nsave none/g.txt\na1\nsave h.txt\n").ends_with("5 to 5.\n")
+    typed = "e5\nsave none/g.txt\na1\nsave h.txt\n"
+    expect printed_by("--river 7 --brown human --length 1", typed).ends_with("5 to 5.\n")
     expect read_file("h.txt") is none
   })
 }
