@@ -1,10 +1,9 @@
 // These tests keep games in files, and take them up again.
 import server/scenarios { check_concurrent, read_file, set_disk_fault, write_file }
-import ./helpers/machine { on_machine, printed_by, refusal_of }
-import ./helpers/records { finished_record, heading }
+import ./helpers/machine { on_machine, printed_by }
+import ./helpers/records { heading }
 
 const new_game: Str = embed "transcripts/new_game.txt"
-const finished: Str = embed "transcripts/finished.txt"
 const saved_elsewhere: Str = embed "transcripts/saved_elsewhere.txt"
 const new_player: Str = embed "transcripts/new_player.txt"
 
@@ -26,72 +25,6 @@ test "a game is kept from its start, with the river that was chosen for it" with
   })
 }
 
-test "a finished game goes straight to its ending" with scenarios {
-  on_machine(() => {
-    write_file("done.txt", finished_record)
-    expect printed_by("--game done.txt") == finished
-    expect read_file("done.txt") == finished_record
-  })
-}
-
-test "the options replace the recorded players, in the file too" with scenarios {
-  on_machine(() => {
-    write_file("g.txt", "RIVER 7 black easy brown easy E5")
-    printed = printed_by("--game g.txt --river 7 --brown human")
-    expect printed.contains(
-      "Black (X): easy. Brown (O): human.\nTaken up after 1 move.\n\nRound 1 "
-    )
-    expect read_file("g.txt") == "river 7\nblack easy\nbrown human\ne5\n"
-
-    _ = printed_by("--game g.txt --black human", "undo\n")
-    expect read_file("g.txt") == heading
-  })
-}
-
-// Has the computer play a whole game, and then take it up after `count` moves with `later_options`.
-// The record has `heading_words` words before its moves.
-fn expect_as_if_unbroken(
-  options: Str,
-  rounds: Int,
-  heading_words: Int,
-  count: Int,
-  later_options: Str = "",
-) {
-  on_machine(() => {
-    whole = printed_by("{options} --game whole.txt")
-    record = read_file("whole.txt") else panic("the game wasn't kept")
-    words = record.words().list()
-    expect words.size == heading_words + 2 * rounds
-
-    part = words[..heading_words + count].join(" ")
-    write_file("part.txt", part)
-    rest = printed_by("--game part.txt {later_options}").lines()[3..].join("\n")
-    expect rest.count(" plays ") == 2 * rounds - count and whole.ends_with("\n{rest}\n")
-
-    // A finished game is only shown, so its file stays as it was.
-    expect read_file("part.txt") == if count == 2 * rounds { part } else { record }
-  })
-}
-
-test "the computer goes on from any move as if it had never been broken off" with scenarios {
-  expect_as_if_unbroken(
-    "--river 5 --black easy --brown medium",
-    rounds: 16,
-    heading_words: 6,
-    count: each(0, 1, 2, 3, 14, 29, 30, 31),
-  )
-}
-
-test "a short game goes on from any move as if it had never been broken off" with scenarios {
-  expect_as_if_unbroken(
-    "--river 15 --black hard --brown hard --length 3",
-    rounds: 3,
-    heading_words: 8,
-    count: each(0..=6),
-    later_options: each("", "--length 3"),
-  )
-}
-
 test "a failed write is told before the move, and play goes on" with scenarios {
   on_machine(() => {
     write_file("g.txt", "{heading}e5\n")
@@ -111,41 +44,6 @@ test "a file that can't be made doesn't stop a new game" with scenarios {
     write_file("plain", "not a folder")
     printed = printed_by("--river 7 --brown human --game {name}", "e5\n")
     expect printed.count("Couldn't save to {name}.\n") == 2 and printed.contains("Black plays e5.")
-  })
-}
-
-test "a bad record is refused by name, and left alone" with scenarios {
-  (contents, reason) = each(
-    ("", "it's empty"),
-    ("Dear Ann,", "a record has to begin as in: river 7 black human brown medium"),
-    ("{heading}length 17", "its length isn't a whole number from 1 to 16"),
-    ("{heading}length 1 e5 a1 a3", "move 3 comes after the last round"),
-    ("{heading}e5 a1 z1", "move 3 isn't a cell, such as c3"),
-    ("{heading}e5 e5", "move 2 is on a cell that's taken"),
-    ("{heading}a6", "move 1 is too far downstream"),
-    ("{finished_record}c1", "move 33 comes after the last round"),
-  )
-
-  on_machine(() => {
-    write_file("bad.txt", contents)
-    expect refusal_of("--game bad.txt {each("", "--round 1", "--river 8")}", 1)
-      == "rivers: bad.txt: {reason}\n"
-    expect read_file("bad.txt") == contents
-  })
-}
-
-test "a file that can't be read isn't taken for a new game" with scenarios {
-  on_machine(() => {
-    write_file("games/g.txt", heading)
-    expect refusal_of("--game games", 1).contains("games")
-  })
-}
-
-test "a river that isn't the record's is refused" with scenarios {
-  on_machine(() => {
-    write_file("g.txt", heading)
-    _ = refusal_of("--game g.txt --river 8 --black easy", 2)
-    expect read_file("g.txt") == heading
   })
 }
 

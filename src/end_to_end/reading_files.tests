@@ -1,11 +1,11 @@
-// These tests read records from files that other programs wrote.
+// Which files are read as records, and which are refused, by each option that reads one.
 import server/scenarios { read_file, write_file }
-import ./game { Round }
-import ./helpers/machine { on_machine, printed_by, refusal_of }
-import ./helpers/records { heading, random_record }
+import ../game { Round }
+import ../helpers/machine { on_machine, printed_by, refusal_of }
+import ../helpers/records { finished_record, heading, random_record }
 
-const marked: Str = embed "transcripts/marked.txt"
-const cut_short: Str = embed "transcripts/cut_short.txt"
+const marked: Str = embed "../transcripts/marked.txt"
+const cut_short: Str = embed "../transcripts/cut_short.txt"
 const mark = "\u{feff}"
 
 test "a record with a byte order mark is taken up, and is written without it" with scenarios {
@@ -79,5 +79,32 @@ test "a file of over 10,000 bytes, counting any mark, is refused and left alone"
     expect refusal_of("{option} wider.txt", 1)
       == "rivers: wider.txt: it's over the limit of 10,000 bytes\n"
     expect read_file("wider.txt") == contents
+  })
+}
+
+test "a bad record is refused by name, and left alone" with scenarios {
+  (contents, reason) = each(
+    ("", "it's empty"),
+    ("Dear Ann,", "a record has to begin as in: river 7 black human brown medium"),
+    ("{heading}length 17", "its length isn't a whole number from 1 to 16"),
+    ("{heading}length 1 e5 a1 a3", "move 3 comes after the last round"),
+    ("{heading}e5 a1 z1", "move 3 isn't a cell, such as c3"),
+    ("{heading}e5 e5", "move 2 is on a cell that's taken"),
+    ("{heading}a6", "move 1 is too far downstream"),
+    ("{finished_record}c1", "move 33 comes after the last round"),
+  )
+
+  on_machine(() => {
+    write_file("bad.txt", contents)
+    expect refusal_of("--game bad.txt {each("", "--round 1", "--river 8")}", 1)
+      == "rivers: bad.txt: {reason}\n"
+    expect read_file("bad.txt") == contents
+  })
+}
+
+test "a file that can't be read isn't taken for a new game" with scenarios {
+  on_machine(() => {
+    write_file("games/g.txt", heading)
+    expect refusal_of("--game games", 1).contains("games")
   })
 }
