@@ -1,49 +1,16 @@
-// These tests keep games in files, and take them up again.
+// The `save` command starts to keep a game, or moves it to another file.
 import server/scenarios { check_concurrent, read_file, set_disk_fault, write_file }
-import ./helpers/machine { on_machine, printed_by }
-import ./helpers/records { heading }
+import ../helpers/machine { on_machine, printed_by }
+import ../helpers/records { heading }
 
-const new_game: Str = embed "transcripts/new_game.txt"
-const saved_elsewhere: Str = embed "transcripts/saved_elsewhere.txt"
-const new_player: Str = embed "transcripts/new_player.txt"
+const saved_elsewhere: Str = embed "../transcripts/saved_elsewhere.txt"
+const new_player: Str = embed "../transcripts/new_player.txt"
 
-test "a new game prints as usual, and is kept after each move and undo" with scenarios {
+test "save starts to keep a game, and can be given that name again" with scenarios {
   on_machine(() => {
-    expect printed_by("--river 7 --brown human --game g.txt", "e5\na1\na3\ne1\nundo\nq\n")
-      == new_game
+    printed = printed_by("--river 7 --brown human", "e5\nsave g.txt\na1\nsave g.txt\na3\n")
+    expect printed.count("Saved to g.txt.\n") == 2
     expect read_file("g.txt") == "{heading}e5 a1\na3\n"
-  })
-}
-
-test "a game is kept from its start, with the river that was chosen for it" with scenarios {
-  on_machine(() => {
-    printed = printed_by("--game g.txt")
-    number = printed.cut_text("on river ").1?.cut('.').0 else panic("the river isn't named")
-    expect read_file("g.txt") == "river {number}\nblack human\nbrown medium\n"
-    expect printed_by("--game g.txt")
-      == printed.replace("medium.\n", "medium.\nTaken up after 0 moves.\n")
-  })
-}
-
-test "a failed write is told before the move, and play goes on" with scenarios {
-  on_machine(() => {
-    write_file("g.txt", "{heading}e5\n")
-    set_disk_fault(:full)
-    printed = printed_by("--game g.txt", "a1\nundo\n")
-    failed = "Couldn't save to g.txt.\n"
-    expect printed.contains("Taken up after 1 move.\n{failed}\nRound 1")
-    expect printed.contains("{failed}Brown plays a1.\n")
-    expect printed.contains("{failed}The move is taken back.\n")
-    expect printed.count(failed) == 3 and read_file("g.txt") == "{heading}e5\n"
-  })
-}
-
-test "a file that can't be made doesn't stop a new game" with scenarios {
-  name = each("none/g.txt", "plain/g.txt")
-  on_machine(() => {
-    write_file("plain", "not a folder")
-    printed = printed_by("--river 7 --brown human --game {name}", "e5\n")
-    expect printed.count("Couldn't save to {name}.\n") == 2 and printed.contains("Black plays e5.")
   })
 }
 
@@ -58,14 +25,6 @@ test "save moves the game to another file, and leaves the first as it was then" 
     expect printed_by("--game 'Monday Night.txt' --black hard", "undo\nundo\nundo\nq\n")
       == new_player
     expect read_file("Monday Night.txt") == "river 7\nblack hard\nbrown human\ne5\n"
-  })
-}
-
-test "save starts to keep a game, and can be given that name again" with scenarios {
-  on_machine(() => {
-    printed = printed_by("--river 7 --brown human", "e5\nsave g.txt\na1\nsave g.txt\na3\n")
-    expect printed.count("Saved to g.txt.\n") == 2
-    expect read_file("g.txt") == "{heading}e5 a1\na3\n"
   })
 }
 
