@@ -1,5 +1,6 @@
 #!/bin/sh
-# Runs the built program, $PROGRAM, on real files: a kill, the deepest review, odd names and sizes.
+# Runs the built program, $PROGRAM, on real files. It checks that nothing is written unasked, and
+# tries a kill, the deepest review, odd names and sizes, and a kept file that changes during play.
 set -eu
 
 # Without --game or save, nothing is written.

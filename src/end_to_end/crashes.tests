@@ -1,6 +1,6 @@
-// These tests kill the program, cut its power and fail its disk while it keeps a game.
-import server/scenarios { read_file, run_command, write_file }
-import ./helpers/machine { on_machine, printed_by }
+// The program is killed, its power is cut and its disk fails while it keeps a game.
+import server/scenarios { read_file, run_command }
+import ../helpers/machine { on_machine, printed_by }
 
 const arguments = "--river 7 --black human --brown easy"
 const easy_heading = "river 7\nblack human\nbrown easy\n"

@@ -1,20 +1,21 @@
-// Makes up sittings during which others change the files, and checks each reply and each file.
+// Works out what a sitting should reply and write while others change its files, and checks the
+// real program against that. It uses nothing from keeping.stet or storage.stet.
 import server/scenarios { HostProcess, main_host, read_file, remove_file, write_file }
-import ./game { Round }
-import ./helpers/machine { make_folder, offer, on_machine, rename, reply_to, start_sitting }
-import ./record { Record }
+import ../game { Round }
+import ../helpers/machine { make_folder, offer, on_machine, rename, reply_to, start_sitting }
+import ../record { Record }
 
-type Name = g | h
+pub type Name = g | h
 
 // What someone else may put in a file. The last four are easily taken for the sitting's own.
-type Contents = nothing | shopping_list | huge | last_known | respelled | game_now | game_next
+pub type Contents = nothing | shopping_list | huge | last_known | respelled | game_now | game_next
 
 // The files are on a drive, which may be unplugged, or may deny access to them.
-type Drive = ready | unplugged | denying
+pub type Drive = ready | unplugged | denying
 
-type Step = move | undo | save(Name) | put(Name, Contents) | remove(Name) | drive(Drive)
+pub type Step = move | undo | save(Name) | put(Name, Contents) | remove(Name) | drive(Drive)
 
-type Start = new_game | taken_up | unplugged_over_a_game
+pub type Start = new_game | taken_up | unplugged_over_a_game
 
 // What should be so. `known` is what the sitting last read from its kept file, or put there.
 data World {
@@ -118,7 +119,7 @@ fn World.take_step(edit self, sitting: HostProcess, step: Step) {
 }
 
 // Plays the steps, until they run out or the sitting should have ended.
-fn expect_files_as_modeled(rounds: Round, start: Start, steps: [Step]) {
+pub fn expect_files_as_modeled(rounds: Round, start: Start, steps: [Step]) {
   on_machine(() => {
     var world = World { record: Record(7, :human, :human, rounds) }
     make_folder("usb")
@@ -147,20 +148,4 @@ fn expect_files_as_modeled(rounds: Round, start: Start, steps: [Step]) {
       }
     }
   })
-}
-
-test "a sitting writes its file just when that's missing, or holds what it last read or wrote" (
-  start: Start,
-  steps: List<Step>,
-) with scenarios {
-  expect_files_as_modeled(16, start, steps)
-}
-
-test "a kept game only ends by itself once it's in its file, and until then offers to save" (
-  start: Start,
-  before: List<Step>,
-  after: List<Step>,
-) with scenarios {
-  last_round: List<Step> = [:move, :move]
-  expect_files_as_modeled(1, start, before + last_round + after)
 }

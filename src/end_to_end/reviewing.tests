@@ -1,9 +1,11 @@
+// `--review` tells what each move of a record gave away.
 import server/scenarios { read_file, write_file }
-import ./helpers/machine { on_machine, printed_by, refusal_of }
-import ./models/model_review
-import ./helpers/records {
+import ../helpers/machine { on_machine, printed_by, refusal_of }
+import ../helpers/records {
   black_wins, finished_record, random_record, record_after, three_round_record,
 }
+import ../models/model_review
+import ../record { Record }
 
 test "a review names each costly move, and the earliest of the costliest" with scenarios {
   on_machine(() => {

@@ -1,8 +1,9 @@
-// These tests change a kept file, or its folder, while the game is being played.
+// A kept file, or its folder, is changed by others while the game is being played.
 import tasks
 import server/scenarios { main_host, read_file, set_disk_fault, write_file }
-import ./helpers/machine { make_folder, on_machine, printed_by, rename, reply_to, start_sitting }
-import ./helpers/records { finished_record, heading }
+import ../helpers/machine { make_folder, on_machine, printed_by, rename, reply_to, start_sitting }
+import ../helpers/records { finished_record, heading }
+import ../models/model_files { Start, Step, expect_files_as_modeled }
 
 const arguments = "--river 7 --brown human"
 
@@ -99,4 +100,20 @@ test "of two sittings that play in one file at once, neither wipes the other's m
       expect kept.contains(move) == not printed[at].contains(holds_other("g"))
     }
   })
+}
+
+test "a sitting writes its file just when that's missing, or holds what it last read or wrote" (
+  start: Start,
+  steps: List<Step>,
+) with scenarios {
+  expect_files_as_modeled(16, start, steps)
+}
+
+test "a kept game only ends by itself once it's in its file, and until then offers to save" (
+  start: Start,
+  before: List<Step>,
+  after: List<Step>,
+) with scenarios {
+  last_round: List<Step> = [:move, :move]
+  expect_files_as_modeled(1, start, before + last_round + after)
 }
