@@ -28,6 +28,7 @@
 - Taking up an unfinished game rewrites its record in the usual form, with the present players.
 - Under the kept name, an empty file, a device, or the same record spelled another way is "something else". A folder or a pipe is a file that can't be read, and a link that leads nowhere is a missing one.
 - If a write fails after the record is in place, the sitting reads the file back, and knows it as its own. If it can't read it back either, that record counts as something else from then on.
+- A `save` under a new name that fails at its very end removes the file again. If it can't read the file back or remove it, the file stays.
 - `save` compares names as they're spelled, so a game that's kept under `g.txt` is told that `./g.txt` already exists. It makes no folders, and doesn't expand `~`.
 - A kill during a write may leave a hidden temporary file beside the record. The next write removes it.
 

@@ -2,7 +2,7 @@
 // takes only the driftwood from the real code. Keep it that way, or one slip could change both.
 import ../driftwood { Driftwood }
 
-// A row of symbols for each lane. As in drawing.tests, but x and o are patches being absorbed.
+// A row of symbols for each lane. As in helpers/drawing.tests, but x and o are being absorbed.
 pub type Picture = List<List<u8>>
 
 pub data Account { placed: Int = 0, scored: Int = 0, absorbed: Int = 0, points: Int = 0 }
